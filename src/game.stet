@@ -1,0 +1,57 @@
+// A game, as its log tells it.
+import ./clock
+
+// The teams, in the order that the log first names them.
+pub type Team = first | second
+
+pub fn Team.opponent(self) -> Team {
+  match self {
+    :first => :second
+    :second => :first
+  }
+}
+
+// One value for each team.
+pub data PerTeam<T> { first: T, second: T }
+
+pub fn PerTeam.of(self, team: Team) -> read T {
+  match team {
+    :first => @first
+    :second => @second
+  }
+}
+
+// A player's name, in one spelling throughout. It's only unique within a team.
+pub type Player = Text
+
+// Technical free throws are often shot ahead of those for an earlier foul, so the two kinds are
+// matched to their fouls separately.
+pub type FoulKind = personal | technical
+
+pub type Awarded = Int where 0 <= it <= 3
+pub type BasketPoints = Int where 2 <= it <= 3
+
+pub type Action =
+  | basket(points: BasketPoints)
+  | free_throw(kind: FoulKind, is_made: Bool)
+  | foul(kind: FoulKind, free_throws: Awarded)
+  | substitution(enters: Player)
+  | other  // It changes neither the score nor the players.
+
+pub data Play {
+  line: Int,
+  period: Int,
+  clock: clock.Reading,
+  elapsed: Int,     // Playing time since the game began, in tenths of a second.
+  team: Team?,      // None for what belongs to neither, such as the start or end of a period.
+  player: Player?,  // Who this shows to be on the court. In a substitution, it's who leaves.
+  action: Action,
+}
+
+pub data FinalScore { line: Int, points: Size }
+
+pub data Game {
+  names: PerTeam<Text>,
+  plays: List<Play>,  // Each period begins with a play for its start, and ends with one at 0:00.
+  final: PerTeam<FinalScore>,
+}

@@ -1,0 +1,79 @@
+const opening = "period,clock,team,event,player,detail\n1,12:00,,start,,\n"
+const finals = "1,0:00,A,final,,0\n1,0:00,B,final,,0\n"
+
+fn refusal(text: [u8]) -> Text {
+  _ = read(text) catch e { return "{e.line}: {e.reason}" }
+  "accepted"
+}
+
+test "a log is read into plays, with an end for each period" {
+  game = read("""
+    period,clock,team,event,player,detail
+    1,12:00,,start,,
+    1,11:30,Owls,made,Ann,3
+    2,5:00,,start,,
+    2,0:01.5,Elks,sub,Bo,Cy
+    2,0:00,Elks,final,,0
+    2,0:00,Owls,final,,3
+    """)
+  expect game.names == PerTeam<Text> { first: "Owls", second: "Elks" }
+  expect game.final.first == FinalScore { line: 7, points: 3 }
+  expect game.plays.map(play => play.elapsed) == [0, 300, 7200, 7200, 10_185, 10_200]
+  expect game.plays[1].action == :basket(3)
+  expect game.plays[4].player == "Bo" and game.plays[4].action == :substitution("Cy")
+}
+
+test "a spreadsheet's export is read, with its columns in any order" {
+  game = read(
+    "\u{feff}Event, Period,Clock,Note,Team,Player,Detail\r\nStart,1,12:00,,,,\r\n,,,,,,\r\n"
+      + "Made,1,9:00,dunk,A,\"Lee, J.\", 2\r\nfinal,1,0:00,,A,,2\r\nfinal,1,0:00,,B,,0\r\n"
+  )
+  expect game.plays[1].line == 4 and game.plays[1].player == "Lee, J."
+}
+
+test "a name keeps its first spelling within its team" {
+  game = read(opening + "1,9:00,A,on,Éva,\n1,9:00,a,on, éVA ,\n1,9:00,B,on,ÉVA,\n" + finals)
+  expect game.plays.filter_map(play => play.player) == ["Éva", "Éva", "ÉVA"]
+}
+
+test "what can happen on the bench doesn't put anyone on the court" {
+  game = read(opening + "1,9:00,A,{each("technical", "ejection", "timeout")},Ann,\n" + finals)
+  expect game.plays.all(play => play.player is none)
+}
+
+test "a bad row is refused with its line and the reason" {
+  (row, reason) = each(
+    ("1,9:00,A,on", "a row has a different number of cells than the header"),
+    ("Q1,9:00,A,on,Ann,", "'Q1' isn't a period's number"),
+    ("1,9,A,on,Ann,", "'9' isn't a clock time such as 7:05 or 0:03.4"),
+    ("1,12:01,A,on,Ann,", "the clock goes back from 12:00 to 12:01"),
+    ("2,9:00,A,on,Ann,", "this is in period 2, but the last to start was 1"),
+    ("3,12:00,,start,,", "the next period to start is 2"),
+    ("2,0:00,,start,,", "a period starts with its length on the clock"),
+    ("1,9:00,,made,Ann,2", "'made' needs a team"),
+    ("1,9:00,A,made,Ann,1", "the detail of a made shot is 2 or 3"),
+    ("1,9:00,A,foul,Ann,4", "the detail of a foul is how many free throws it awards, from 0 to 3"),
+    ("1,9:00,A,free_throw,Ann,1", "the detail of a free throw is 'made' or 'missed'"),
+    ("1,9:00,A,sub,,Bo", "'sub' needs a player"),
+    ("1,9:00,A,sub,Ann,", "the detail of a sub is who comes in"),
+    ("1,9:00,A,steal,?,", "'?' isn't a name: leave an unknown player blank"),
+    ("1,9:00,A,final,,0", "the final score comes at 0:00"),
+    ("1,0:00,A,final,,-1", "the detail of a final score is the team's points"),
+  )
+  expect refusal("{opening}{row}\n{finals}") == "3: {reason}"
+}
+
+test "a log with the wrong shape is refused" {
+  expect refusal("") == "1: the header has no 'period' column"
+  expect refusal(opening + "1,9:00,A,dunk,Ann,\n").starts_with("3: 'dunk' isn't one of start, on,")
+  expect refusal(concat([opening, [0xe9]])) == "3: this isn't UTF-8 text"
+  expect refusal("period,clock,team,event,player,detail\n" + finals)
+    == "2: the log has to begin with a 'start' row"
+  expect refusal(opening + "1,0:00,A,final,,0\n")
+    == "3: the log ends without a final score for each team"
+  expect refusal(opening + finals + "1,0:00,C,final,,0")
+    == "5: 'C' would be a third team, after A and B"
+  expect refusal(opening + finals + "1,0:00,B,final,,0") == "5: B already has a final score"
+  expect refusal(opening + finals + "2,5:00,,start,,")
+    == "5: the game goes on after its final score"
+}

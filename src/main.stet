@@ -1,0 +1,34 @@
+// The command: it reads a log, and prints the report.
+import cli
+import io
+import system
+import ./log
+
+// Rebuilds who was on the court from a basketball game's play-by-play, and reports each stint and
+// the plus-minus of every player and lineup.
+data Options {
+  log: cli.FileOrDash,  // the play-by-play, or - for standard input
+}
+
+Options is cli.Cli { log as "LOG" }
+
+fn report_error(exit_code: u8, message: Str) -> u8 {
+  io.report(exit_code, "plusminus: {system.unquoted_line(message)}")
+}
+
+fn main() -> u8 {
+  options = cli.read<Options>("plusminus") catch e { return cli.report(e) }
+  bytes = io.reader_or_stdin(options.log.path()).read_all() catch e {
+    return report_error(2, "{e}")
+  }
+
+  game = log.read(bytes) catch e { return report_error(2, "line {e.line}: {e.reason}") }
+
+  output =
+    "{game.names.first} {game.final.first.points}, {game.names.second} {game.final.second.points}\n"
+  io.with_stdout(add => add(output)) catch e {
+    return report_error(3, "the output is incomplete: {e}")
+  }
+
+  0
+}
