@@ -46,6 +46,17 @@ pub data Play {
   team: Team?,      // None for what belongs to neither, such as the start or end of a period.
   player: Player?,  // Who this shows to be on the court. In a substitution, it's who leaves.
   action: Action,
+} where action is not :substitution(_) or player is not none
+
+// Whether this play can only have happened with the player on the court.
+pub fn Play.needs(self, team: Team, player: Player) -> Bool { @team == team and @player == player }
+
+pub fn Play.brings_in(self, team: Team, player: Player) -> Bool {
+  @team == team and @action is :substitution(enters) and enters == player
+}
+
+pub fn Play.takes_out(self, team: Team, player: Player) -> Bool {
+  @action is :substitution(_) and @needs(team, player)
 }
 
 pub data FinalScore { line: Int, points: Size }

@@ -1,0 +1,118 @@
+import random
+import ./logs { game_of, on }
+
+fn rotation(rows: [Text]) -> Rotation { follow(game_of(rows).plays, :first) }
+
+fn Five.letters(self) -> Text {
+  match self {
+    :shown(players) => players.keys().sorted().join("")
+    :disputed(_) => "disputed"
+  }
+}
+
+fn Rotation.changes(self) -> List<Text> {
+  var changes = @fives.map(five => five.letters())
+  changes.dedup()
+  changes
+}
+
+fn Rotation.problems(self) -> List<(Int, Problem)> { @findings.map(it => (it.line, it.problem)) }
+
+test "the openers are those who do something, or leave, before they're subbed in" {
+  found = rotation([
+    "1,11:00,A,missed,a,",
+    "1,10:00,A,sub,b,f",
+    "1,9:00,A,steal,f,",
+    "1,9:00,B,turnover,g,",
+    "1,8:00,A,foul,c,",
+    "1,8:00,A,technical,g,",
+    "1,7:00,A,sub,f,b",
+    "1,6:00,A,block,d,",
+    "1,0:01,A,rebound,e,",
+  ])
+  expect found.changes() == ["abcde", "acdef", "abcde"]
+  expect found.findings == []
+}
+
+test "a player who's never named isn't guessed" {
+  found = rotation(on(1, "A", "abcd") + ["1,5:00,A,sub,a,f"])
+  expect found.changes() == ["abcd", "bcdf"]
+  expect found.problems() is [(2, :too_few_openers(_))]
+}
+
+test "a sixth opener disputes the period" {
+  found = rotation(on(1, "A", "abcde") + ["1,5:00,A,steal,f,"])
+  expect found.changes() == ["disputed"]
+  expect found.problems() is [(9, :too_many_openers(_))]
+}
+
+test "a player who acts or leaves from the bench is reported once" {
+  found = rotation(
+    on(1, "A", "abcde")
+      + ["1,5:00,A,sub,a,f", "1,4:00,A,{each("steal,a,", "sub,a,g")}", "1,3:00,A,block,f,"]
+  )
+  expect found.changes() == ["disputed"]
+  expect found.problems() == [(10, :not_on_court("a"))]
+}
+
+test "a player can't come in while on the court" {
+  found = rotation(on(1, "A", "abcde") + ["1,5:00,A,sub,{each("a", "b")},b"])
+  expect found.changes() == ["disputed"]
+  expect found.problems() == [(9, :already_on_court("b"))]
+}
+
+// Who was on at each play, if the period could have opened with these five.
+fn try_opening(plays: [Play], take opening: List<Text>) -> List<List<Text>>? {
+  var five = opening, fives = List<List<Text>>()
+  for play in plays {
+    fives.push(five)
+    player = play.player else continue
+    at = try five.find(player)
+    if play.action is :substitution(enters) {
+      if five.has(enters) { return none }
+      five[at] = enters
+    }
+  }
+
+  fives
+}
+
+// Every way the period could have gone. The log can name a to g, and never names v to z.
+fn possible_periods(plays: [Play]) -> List<List<List<Text>>> {
+  squad = "abcdefgvwxyz".char_list().map(letter => "{letter}")
+  var possible = List<List<List<Text>>>()
+  for chosen in 0..1 << squad.size {
+    if u32(chosen).count_ones() != 5 { continue }
+    var opening = List<Text>()
+    for at, name in squad {
+      if ((chosen >> at) & 1) == 1 { opening.push(name) }
+    }
+
+    if try_opening(plays, opening) is some(fives) { possible.push(fives) }
+  }
+
+  possible
+}
+
+test "a player is named exactly when every opening five that fits has them on" (seed: u32) {
+  var rng = random.new(seed), rows = List<Text>()
+  for _ in 0..rng.below(12) {
+    (player, other) = (Char(u8('a' + rng.below(7))), Char(u8('a' + rng.below(7))))
+    rows.push(
+      if rng.chance(0.2) { "1,5:00,A,sub,{player},{other}" } else { "1,5:00,A,on,{player}," }
+    )
+  }
+
+  plays = game_of(rows).plays
+  possible = possible_periods(plays)
+  found = follow(plays, :first)
+  expect found.findings.is_empty() == (possible.size == 1)
+  for at, five in found.fives {
+    if possible.is_empty() {
+      expect five is :disputed(_)
+    } else {
+      certain = possible[0][at].filter(player => possible.all(fives => fives[at].has(player)))
+      expect five == :shown(Set.of(certain))
+    }
+  }
+}

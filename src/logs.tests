@@ -1,0 +1,18 @@
+// Builds logs for the other tests.
+import ./game { Game }
+import ./log
+
+// A log between teams A and B, of which A is the first. `rows` begin at line 4.
+pub fn log_of(rows: [Text], final: (Int, Int) = (0, 0)) -> Text {
+  period = 1 + rows.count(row => row.contains(",start,"))
+  opening: List<Text> = ["period,clock,team,event,player,detail", "1,12:00,,start,,"]
+  finals: List<Text> = ["{period},0:00,A,final,,{final.0}", "{period},0:00,B,final,,{final.1}"]
+  (opening + ["1,12:00,A,timeout,,"] + rows + finals).join("\n")
+}
+
+pub fn game_of(rows: [Text], final: (Int, Int) = (0, 0)) -> Game { log.read(log_of(rows, final)) }
+
+// Rows that show players on the court as a period opens. Each letter is a player's name.
+pub fn on(period: Int, team: Str, letters: Str) -> List<Text> {
+  letters.char_list().map(letter => "{period},12:00,{team},on,{letter},")
+}
