@@ -1,5 +1,5 @@
 // Works out which of a team's players were on the court at each play of a period.
-import ./findings { Finding, Opener, Problem }
+import ./findings { Finding, Opener }
 import ./game { Play, Player, Team }
 
 pub const team_size = 5
@@ -39,7 +39,7 @@ pub fn follow(period: [Play], team: Team) -> Rotation {
 
   var findings = List<Finding>()
   if openers.size < team_size {
-    findings.push(finding(period[0], team, :too_few_openers(openers)))
+    findings.push(Finding.at(period[0], team, :too_few_openers(openers)))
   }
 
   Rotation { fives: replay(period, team, openers), findings }
@@ -68,11 +68,11 @@ fn clashes(period: [Play], team: Team, openers: [Opener]) -> List<Finding> {
 
     // Putting the player back on keeps one missing substitution from being reported at every play.
     if play.player is some(player) and on_court.add(player) {
-      findings.push(finding(play, team, :not_on_court(player)))
+      findings.push(Finding.at(play, team, :not_on_court(player)))
     }
 
     if play.action is :substitution(enters) and on_court.has(enters) {
-      findings.push(finding(play, team, :already_on_court(enters)))
+      findings.push(Finding.at(play, team, :already_on_court(enters)))
     }
 
     substitute(edit on_court, play, team)
@@ -107,8 +107,4 @@ fn disputed(period: [Play], team: Team, take findings: List<Finding>) -> Rotatio
   }
 
   Rotation { fives, findings }
-}
-
-fn finding(play: Play, team: Team, take problem: Problem) -> Finding {
-  Finding { line: play.line, period: play.period, team, problem }
 }

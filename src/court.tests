@@ -1,4 +1,5 @@
 import random
+import ./findings { Problem }
 import ./logs { game_of, on }
 
 fn rotation(rows: [Text]) -> Rotation { follow(game_of(rows).plays, :first) }

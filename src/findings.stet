@@ -1,5 +1,5 @@
 // The places where a log leaves a gap or contradicts itself.
-import ./game { Player, Team }
+import ./game { FoulKind, Play, Player, Team }
 
 pub data Finding { line: Int, period: Int, team: Team, problem: Problem }
 
@@ -11,3 +11,9 @@ pub type Problem =
   | too_many_openers(List<Opener>)
   | not_on_court(Player)
   | already_on_court(Player)
+  | free_throw_not_awarded(FoulKind)
+  | free_throw_not_taken(FoulKind)
+
+pub fn Finding.at(play: Play, team: Team, take problem: Problem) -> Finding {
+  Finding { line: play.line, period: play.period, team, problem }
+}
