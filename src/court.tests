@@ -1,18 +1,11 @@
 import random
 import ./findings { Problem }
-import ./logs { game_of, on }
+import ./logs { game_of, letters_of, on }
 
 fn rotation(rows: [Text]) -> Rotation { follow(game_of(rows).plays, :first) }
 
-fn Five.letters(self) -> Text {
-  match self {
-    :shown(players) => players.keys().sorted().join("")
-    :disputed(_) => "disputed"
-  }
-}
-
 fn Rotation.changes(self) -> List<Text> {
-  var changes = @fives.map(five => five.letters())
+  var changes = @fives.map(five => letters_of(five))
   changes.dedup()
   changes
 }

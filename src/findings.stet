@@ -13,6 +13,7 @@ pub type Problem =
   | already_on_court(Player)
   | free_throw_not_awarded(FoulKind)
   | free_throw_not_taken(FoulKind)
+  | wrong_final_score(stated: Int, from_plays: Int)
 
 pub fn Finding.at(play: Play, team: Team, take problem: Problem) -> Finding {
   Finding { line: play.line, period: play.period, team, problem }

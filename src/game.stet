@@ -21,6 +21,17 @@ pub fn PerTeam.of(self, team: Team) -> read T {
   }
 }
 
+// The points that each team scored over some part of the game.
+pub type Score = PerTeam<Int>
+
+pub const no_score: Score = PerTeam { first: 0, second: 0 }
+
+pub fn add_scores(a: Score, b: Score) -> Score {
+  PerTeam { first: a.first + b.first, second: a.second + b.second }
+}
+
+pub fn margin(score: Score, team: Team) -> Int { score.of(team) - score.of(team.opponent()) }
+
 // A player's name, in one spelling throughout. It's only unique within a team.
 pub type Player = Text
 
@@ -47,6 +58,17 @@ pub data Play {
   player: Player?,  // Who this shows to be on the court. In a substitution, it's who leaves.
   action: Action,
 } where action is not :substitution(_) or player is not none
+
+pub fn Play.points(self, team: Team) -> Int {
+  if @team != team { return 0 }
+  match @action {
+    :basket(points) => points
+    :free_throw(_, is_made) => if is_made { 1 } else { 0 }
+    :foul(_, _) | :substitution(_) | :other => 0
+  }
+}
+
+pub fn Play.score(self) -> Score { PerTeam { first: @points(:first), second: @points(:second) } }
 
 // Whether this play can only have happened with the player on the court.
 pub fn Play.needs(self, team: Team, player: Player) -> Bool { @team == team and @player == player }

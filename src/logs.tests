@@ -1,4 +1,5 @@
 // Builds logs for the other tests.
+import ./court { Five }
 import ./game { Game }
 import ./log
 
@@ -16,3 +17,13 @@ pub fn game_of(rows: [Text], final: (Int, Int) = (0, 0)) -> Game { log.read(log_
 pub fn on(period: Int, team: Str, letters: Str) -> List<Text> {
   letters.char_list().map(letter => "{period},12:00,{team},on,{letter},")
 }
+
+pub fn letters_of(five: Five) -> Text {
+  match five {
+    :shown(players) => players.keys().sorted().join("")
+    :disputed(_) => "disputed"
+  }
+}
+
+// Opens a period with a to e on for A, and p to t on for B.
+pub fn usual_ten(period: Int) -> List<Text> { on(period, "A", "abcde") + on(period, "B", "pqrst") }

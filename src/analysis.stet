@@ -1,0 +1,51 @@
+// Turns a game into its stints, and lists what's wrong with its log.
+import ./court { Rotation }
+import ./findings { Finding, Problem }
+import ./free_throws
+import ./game { Game, PerTeam, Play, Team }
+import ./stints { Stint }
+
+pub data Analysis {
+  stints: List<Stint>,
+  findings: List<Finding>,  // In the order of their lines.
+}
+
+pub fn analyze(game: Game) -> Analysis {
+  first = follow_game(game.plays, :first)
+  second = follow_game(game.plays, :second)
+  credits = free_throws.credit(game.plays)
+
+  fives = PerTeam { first: first.fives, second: second.fives }
+  findings = first.findings + second.findings + credits.findings + check_final_score(game)
+  Analysis {
+    stints: stints.build(game.plays, fives, credits.counted_at),
+    findings: findings.sorted_by(finding => finding.line),
+  }
+}
+
+// Changes between periods aren't logged, so each period is worked out from its own plays.
+fn follow_game(plays: [Play], team: Team) -> Rotation {
+  var whole = Rotation { fives: [], findings: [] }
+  for period in plays.chunks_by(play => play.period) {
+    rotation = court.follow(period, team)
+    whole.fives += rotation.fives
+    whole.findings += rotation.findings
+  }
+
+  whole
+}
+
+fn check_final_score(game: Game) -> List<Finding> {
+  last = game.plays.last() else panic("a game has at least one period")
+  var findings = List<Finding>()
+  for team in Team.all {
+    stated = game.final.of(team)
+    from_plays = game.plays.sum(play => play.points(team))
+    if stated.points != from_plays {
+      problem = Problem.wrong_final_score(stated.points, from_plays)
+      findings.push(Finding { line: stated.line, period: last.period, team, problem })
+    }
+  }
+
+  findings
+}

@@ -1,0 +1,74 @@
+import ./clock
+import ./logs { game_of, letters_of, on, usual_ten }
+
+// The stints of a game that opens with the usual ten.
+fn stints_of(rows: [Text]) -> List<Text> {
+  analyze(game_of(usual_ten(1) + rows)).stints.map(stint => {
+    ten = "{letters_of(stint.fives.first)} {letters_of(stint.fives.second)}"
+    time = "{clock.show(stint.from)}-{clock.show(stint.to)}"
+    "{stint.period} {time} {ten} {stint.score.first}-{stint.score.second}"
+  })
+}
+
+test "a stint ends when either team changes" {
+  expect stints_of([
+    "1,11:00,A,made,a,3",
+    "1,9:00,A,sub,a,f",
+    "1,8:00,B,made,p,2",
+    "1,0:04.5,B,sub,p,u",
+    "1,0:00,A,made,f,2",
+  ])
+    == [
+      "1 12:00-9:00 abcde pqrst 3-0",
+      "1 9:00-0:04.5 bcdef pqrst 0-2",
+      "1 0:04.5-0:00 bcdef qrstu 2-0",
+    ]
+}
+
+test "free throws count for those who were on at the foul" {
+  expect stints_of([
+    "1,5:00,B,foul,p,2",
+    "1,5:00,A,sub,b,f",
+    "1,5:00,A,free_throw,a,made",
+    "1,5:00,B,sub,p,u",
+    "1,5:00,A,sub,a,g",
+    "1,5:00,A,free_throw,g,made",
+    "1,5:00,B,made,u,2",
+  ]) == ["1 12:00-5:00 abcde pqrst 2-0", "1 5:00-0:00 cdefg qrstu 0-2"]
+}
+
+test "a ten that's only on for a foul has a stint if it gives up points" {
+  rows: List<Text> = ["1,5:00,A,sub,a,f", "1,5:00,A,technical,,1", "1,5:00,A,sub,f,a"]
+  expect stints_of(rows + ["1,5:00,B,technical_free_throw,p,made"]) == [
+    "1 12:00-5:00 abcde pqrst 0-0",
+    "1 5:00-5:00 bcdef pqrst 0-1",
+    "1 5:00-0:00 abcde pqrst 0-0",
+  ]
+  expect stints_of(rows + ["1,5:00,B,technical_free_throw,p,missed"])
+    == ["1 12:00-0:00 abcde pqrst 0-0"]
+}
+
+test "each period has its own stints, and nobody is carried over into the next" {
+  expect stints_of(["2,12:00,,start,,"] + usual_ten(2) + ["3,12:00,,start,,"] + on(3, "A", "abcd"))
+    == ["1 12:00-0:00 abcde pqrst 0-0", "2 12:00-0:00 abcde pqrst 0-0", "3 12:00-0:00 abcd  0-0"]
+}
+
+test "a disputed team still changes at its substitutions, and its opponent stands" {
+  expect stints_of(["1,9:00,A,made,f,2", "1,5:00,A,sub,a,g"])
+    == ["1 12:00-5:00 disputed pqrst 2-0", "1 5:00-0:00 disputed pqrst 0-0"]
+}
+
+test "a free throw with no foul counts toward the margin, but for nobody" {
+  expect stints_of(["1,5:00,A,sub,a,f", "1,5:00,B,free_throw,p,made"]) == [
+    "1 12:00-5:00 abcde pqrst 0-0",
+    "1 5:00-5:00 disputed disputed 0-1",
+    "1 5:00-0:00 bcdef pqrst 0-0",
+  ]
+}
+
+test "the plays have to reach the final score, and not just its margin" {
+  rows = usual_ten(1) + ["1,5:00,A,made,a,2"]
+  expect analyze(game_of(rows, (2, 0))).findings == []
+  expect analyze(game_of(rows, (4, 2))).findings.map(it => (it.line, it.problem))
+    == [(15, :wrong_final_score(4, 2)), (16, :wrong_final_score(2, 0))]
+}
