@@ -8,18 +8,22 @@ import ./stints { Stint }
 pub data Analysis {
   stints: List<Stint>,
   findings: List<Finding>,  // In the order of their lines.
+  // False if points are missing, extra or tied to no foul, so that any stint's score may be wrong.
+  are_points_certain: Bool,
 }
 
 pub fn analyze(game: Game) -> Analysis {
   first = follow_game(game.plays, :first)
   second = follow_game(game.plays, :second)
   credits = free_throws.credit(game.plays)
+  wrong_finals = check_final_score(game)
 
   fives = PerTeam { first: first.fives, second: second.fives }
-  findings = first.findings + second.findings + credits.findings + check_final_score(game)
+  findings = first.findings + second.findings + credits.findings + wrong_finals
   Analysis {
     stints: stints.build(game.plays, fives, credits.counted_at),
     findings: findings.sorted_by(finding => finding.line),
+    are_points_certain: wrong_finals.is_empty() and credits.cover_every_point(game.plays),
   }
 }
 

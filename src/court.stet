@@ -14,6 +14,14 @@ pub fn Five.has(self, player: Player) -> Bool { self is :shown(players) and play
 
 pub fn Five.is_complete(self) -> Bool { self is :shown(players) and players.size == team_size }
 
+// Those who are known, in the same order however they came on.
+pub fn Five.names(self) -> List<Player> {
+  match self {
+    :shown(players) => players.keys().sorted()
+    :disputed(_) => []
+  }
+}
+
 pub data Rotation {
   fives: List<Five>,  // One for each play: who was on as it began.
   findings: List<Finding>,

@@ -1,12 +1,20 @@
 // Matches each free throw to the foul that it was awarded for.
 import ./findings { Finding }
-import ./game { FoulKind, Play, Team }
+import ./game { FoulKind, Play, Team, no_score }
 
 pub data Credits {
   // For each play, the position of the play whose players get its points. That's the foul for a
   // free throw, or none if the log doesn't show which foul, and otherwise the play itself.
   counted_at: List<Size?>,
   findings: List<Finding>,
+}
+
+pub fn Credits.cover_every_point(self, plays: [Play]) -> Bool {
+  for at, play in plays {
+    if @counted_at[at] is none and play.score() != no_score { return false }
+  }
+
+  true
 }
 
 // The clock doesn't run between a foul and its free throws, so they're matched within a stoppage.

@@ -1,0 +1,109 @@
+// Adds up a team's stints for each of its players and lineups.
+import ./analysis { Analysis }
+import ./court { Five }
+import ./game { Game, Play, Player, Team }
+import ./stints { Stint }
+
+pub data Tally { time: Int = 0, scored: Int = 0, allowed: Int = 0 }
+
+pub fn Tally.plus_minus(self) -> Int { @scored - @allowed }
+
+pub fn Tally.add(edit self, stint: Stint, team: Team) {
+  @time += stint.length()
+  @scored += stint.score.of(team)
+  @allowed += stint.score.of(team.opponent())
+}
+
+// The total of one player, or of five. It only counts the stints that they're known to be in.
+pub data Total { players: List<Player>, tally: Tally, is_certain: Bool }
+
+// Each list has the best plus-minus first.
+pub data Totals {
+  players: List<Total>,
+  lineups: List<Total>,
+  unestablished: Tally?,  // The stints that are in no lineup, since their five isn't known.
+}
+
+// A five that isn't complete, and the period that it was on in.
+data Gap { period: Int, five: Five }
+
+// For each player, the periods in which the log names them.
+type Roster = Map<Player, Set<Int>>
+
+pub fn add_up(game: Game, analysis: Analysis, team: Team) -> Totals {
+  roster = roster_of(game.plays, team)
+  gap_stints = analysis.stints.filter(stint => not stint.fives.of(team).is_complete())
+  gaps = gap_stints.map(stint => Gap { period: stint.period, five: stint.fives.of(team) })
+
+  var players = List<Total>()
+  for player, tally in tally_players(analysis.stints, team, roster.keys()) {
+    is_certain = analysis.are_points_certain and not gaps.any(gap => gap.could_hide(player, roster))
+    players.push(Total { players: [player], tally, is_certain })
+  }
+
+  var lineups = List<Total>()
+  for lineup, tally in tally_lineups(analysis.stints, team) {
+    is_certain = analysis.are_points_certain and not gaps.any(gap => gap.could_be(lineup, roster))
+    lineups.push(Total { players: lineup, tally, is_certain })
+  }
+
+  Totals {
+    players: ranked(players),
+    lineups: ranked(lineups),
+    unestablished: if gap_stints.is_empty() { none } else { tally_all(gap_stints, team) },
+  }
+}
+
+pub fn tally_all(stints: [Stint], team: Team) -> Tally {
+  var tally = Tally {}
+  for stint in stints { tally.add(stint, team) }
+  tally
+}
+
+fn tally_players(stints: [Stint], team: Team, everyone: [Player]) -> Map<Player, Tally> {
+  var tallies = Map.of(everyone, player => (player, Tally {}))
+  for stint in stints {
+    :shown(players) = stint.fives.of(team) else continue
+    for player in players { tallies.get_or_insert(player, Tally {}).add(stint, team) }
+  }
+
+  tallies
+}
+
+fn tally_lineups(stints: [Stint], team: Team) -> Map<List<Player>, Tally> {
+  var tallies = Map<List<Player>, Tally>()
+  for stint in stints {
+    five = stint.fives.of(team)
+    if five.is_complete() {
+      tallies.get_or_insert(five.names(), Tally {}).add(stint, team)
+    }
+  }
+
+  tallies
+}
+
+fn roster_of(plays: [Play], team: Team) -> Roster {
+  var roster = Map<Player, Set<Int>>()
+  for play in plays {
+    if play.team != team { continue }
+    if play.player is some(player) { roster.get_or_insert(player, Set()).add(play.period) }
+    if play.action is :substitution(enters) { roster.get_or_insert(enters, Set()).add(play.period) }
+  }
+
+  roster
+}
+
+// Whether this player might be one of the unknown ones. Unless the period is disputed, we know all
+// through it where everyone that it names was.
+fn Gap.could_hide(self, player: Player, roster: Roster) -> Bool {
+  @five is :disputed(_) or not roster[player].has(@period)
+}
+
+fn Gap.could_be(self, lineup: [Player], roster: Roster) -> Bool {
+  if @five is :shown(known) and not known.all(player => lineup.has(player)) { return false }
+  lineup.all(player => @five.has(player) or @could_hide(player, roster))
+}
+
+fn ranked(totals: [Total]) -> List<Total> {
+  totals.sorted_by(total => (-total.tally.plus_minus(), -total.tally.time, total.players[..]))
+}
