@@ -18,3 +18,33 @@ pub type Problem =
 pub fn Finding.at(play: Play, team: Team, take problem: Problem) -> Finding {
   Finding { line: play.line, period: play.period, team, problem }
 }
+
+// Says what's wrong and what it costs the report, about the team that's called `team`.
+pub fn Finding.describe(self, team: Str) -> Text {
+  disputed = "so none of its players in period {@period} is established"
+  detail = match @problem {
+    :too_few_openers([]) => "the log shows none of the five who opened period {@period}"
+    :too_few_openers(openers) =>
+      "the log shows only {openers.size} of the five who opened period {@period}: {list(openers)}"
+    :too_many_openers(openers) =>
+      "{openers.size} players act or leave without being subbed in, {disputed}: {list(openers)}"
+    :not_on_court(player) => "{player} acts or leaves while on the bench, {disputed}"
+    :already_on_court(player) => "{player} comes in while on the court, {disputed}"
+    :free_throw_not_awarded(kind) =>
+      "no earlier {kind.name} foul at this clock time awards this free throw, {uncredited(kind)}"
+    :free_throw_not_taken(kind) =>
+      "not all the free throws for this foul are taken at its clock time, {uncredited(kind)}"
+    :wrong_final_score(stated, from_plays) =>
+      "the final score is {stated}, but the plays add up to {from_plays}"
+  }
+
+  "line {@line}: {team}: {detail}"
+}
+
+fn list(openers: [Opener]) -> Text {
+  openers.map(opener => "{opener.player} (line {opener.line})").join(", ")
+}
+
+fn uncredited(kind: FoulKind) -> Text {
+  "so its free throws for {kind.name} fouls at that time count for no player"
+}

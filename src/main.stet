@@ -2,7 +2,9 @@
 import cli
 import io
 import system
+import ./analysis { analyze }
 import ./log
+import ./report
 
 // Rebuilds who was on the court from a basketball game's play-by-play, and reports each stint and
 // the plus-minus of every player and lineup.
@@ -24,11 +26,10 @@ fn main() -> u8 {
 
   game = log.read(bytes) catch e { return report_error(2, "line {e.line}: {e.reason}") }
 
-  output =
-    "{game.names.first} {game.final.first.points}, {game.names.second} {game.final.second.points}\n"
-  io.with_stdout(add => add(output)) catch e {
+  analysis = analyze(game)
+  io.with_stdout(add => add(report.text(game, analysis))) catch e {
     return report_error(3, "the output is incomplete: {e}")
   }
 
-  0
+  if analysis.findings.is_empty() { 0 } else { 1 }
 }

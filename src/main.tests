@@ -1,7 +1,112 @@
 // These tests run the real main on a simulated machine.
 import server/scenarios { CommandResult, run_command }
 
-fn with_tool(scene: fn()) { scenarios.run(main, autostart: false, scene) }
+const example: Str = embed "../examples/game.csv"
+const example_report: Str = embed "../examples/game.txt"
+
+fn with_tool(scene: fn()) {
+  scenarios.run(main, autostart: false, files: [("game.csv", example)], scene)
+}
+
+// The report's lines, with single spaces between columns.
+fn squeezed(output: Str) -> List<Text> { output.lines().map(line => line.words().list().join(" ")) }
+
+test "the example's report, from a file or from standard input" with scenarios {
+  with_tool(() => {
+    expect run_command("game.csv") == CommandResult { stdout: example_report }
+    expect run_command("-", input: example) == CommandResult { stdout: example_report }
+  })
+}
+
+test "each problem is reported with its line, what it affects is marked, and it exits with 1"
+    with scenarios {
+  cases: List<(Text, Text, List<Text>)> = [
+    (
+      "assist,Park",
+      "assist,",
+      [
+        "line 19: Elks: the log shows only 4 of the five who opened period 2: Novak (line 22), "
+          + "Moore (line 29), Reyes (line 30), Okafor (line 32)",
+        "Elks 5:00 3 3 0 Moore / Novak / Okafor / Reyes / ?",
+        "10:00 7 5 +2? Park",
+        "20:00 11 13 -2 Moore",
+        "10:00 4 8 -4 (five not established)",
+      ],
+    ),
+    (
+      "made,Diaz,3",
+      "made,Flynn,3",
+      [
+        "line 34: Owls: 6 players act or leave without being subbed in, so none of its players in "
+          + "period 2 is established: Gray (line 20), Baker (line 21), Evans (line 23), "
+          + "Chen (line 25), Adams (line 26), Flynn (line 34)",
+        "2 5:00 0:00 Owls 5:00 3 3 0 ? (disputed)",
+      ],
+    ),
+    (
+      "turnover,Flynn",
+      "turnover,Baker",
+      [
+        "line 16: Owls: Baker acts or leaves while on the bench, so none of its players in period 1 "
+          + "is established",
+      ],
+    ),
+    (
+      "sub,Gray,Diaz",
+      "sub,Gray,Chen",
+      [
+        "line 27: Owls: Chen comes in while on the court, so none of its players in period 2 is "
+          + "established",
+      ],
+    ),
+    (
+      "Hill,1",
+      "Hill,",
+      [
+        "line 29: Elks: no earlier technical foul at this clock time awards this free throw, so its "
+          + "free throws for technical fouls at that time count for no player",
+        "Elks 0:00 1 0 +1? ? (disputed)",
+        "Total Owls 20:00 13 11 +2?",
+      ],
+    ),
+    (
+      "Novak,2",
+      "Novak,3",
+      [
+        "line 10: Owls: not all the free throws for this foul are taken at its clock time, so its "
+          + "free throws for personal fouls at that time count for no player",
+      ],
+    ),
+    (
+      "final,,13",
+      "final,,15",
+      ["line 35: Owls: the final score is 15, but the plays add up to 13", "13:55 13 6 +7? Baker"],
+    ),
+  ]
+  with_tool(() => {
+    for (right, wrong, lines) in cases {
+      run = run_command("-", input: example.replace(right, wrong))
+      expect run.exit_code == 1 and run.stderr == ""
+      for line in lines { expect squeezed(run.stdout).has(line) }
+    }
+  })
+}
+
+test "a name can't send codes to the terminal" with scenarios {
+  with_tool(() => {
+    input = example.replace("Owls", "O\u{1b}[2J").replace("turnover,Flynn", "turnover,\u{1b}c")
+    run = run_command("-", input: input.replace("Park", "\u{1b}c"))
+    expect run.exit_code == 1 and not run.stdout.has(0x1b)
+  })
+}
+
+test "a damaged log is refused or reported on" (position: u16, new_byte: u8?) {
+  var input = copy example.bytes
+  index = Int(position) % input.size
+  if new_byte is some(byte) { input[index] = byte } else { input.truncate(index) }
+  game = log.read(input) catch _ { return }
+  expect report.text(game, analyze(game)).starts_with("Final: ")
+}
 
 test "a log that can't be read exits with 2, and prints no report" with scenarios {
   with_tool(() => {

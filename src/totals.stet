@@ -8,10 +8,19 @@ pub data Tally { time: Int = 0, scored: Int = 0, allowed: Int = 0 }
 
 pub fn Tally.plus_minus(self) -> Int { @scored - @allowed }
 
-pub fn Tally.add(edit self, stint: Stint, team: Team) {
-  @time += stint.length()
-  @scored += stint.score.of(team)
-  @allowed += stint.score.of(team.opponent())
+pub fn Tally.of(stint: Stint, team: Team) -> Tally {
+  Tally {
+    time: stint.length(),
+    scored: stint.score.of(team),
+    allowed: stint.score.of(team.opponent()),
+  }
+}
+
+fn Tally.add(edit self, stint: Stint, team: Team) {
+  more = Tally.of(stint, team)
+  @time += more.time
+  @scored += more.scored
+  @allowed += more.allowed
 }
 
 // The total of one player, or of five. It only counts the stints that they're known to be in.

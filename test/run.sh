@@ -25,8 +25,9 @@ period,clock,team,event,player,detail
 1,0:00,Owls,final,,2
 1,0:00,Elks,final,,0
 LOG
-expect_exit 0 "$PROGRAM" game.csv
+expect_exit 1 "$PROGRAM" game.csv
 expect_text out 'Owls 2, Elks 0'
+expect_text out 'line 2: Elks: the log shows none of the five who opened period 1'
 
 expect_exit 2 "$PROGRAM" missing
 expect_text err 'no such file or folder'

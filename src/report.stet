@@ -1,0 +1,109 @@
+// Lays out the report for a person to read.
+import printf
+import unicode
+import ./analysis { Analysis }
+import ./clock
+import ./court { Five, team_size }
+import ./game { Game, Team }
+import ./totals { Tally, Total, Totals }
+
+pub fn text(game: Game, analysis: Analysis) -> Text {
+  var sections: List<Text> = [headline(game)]
+  if not analysis.findings.is_empty() { sections.push(problems_section(game, analysis)) }
+  sections.push(stints_section(game, analysis))
+  for team in Team.all {
+    team_totals = totals.add_up(game, analysis, team)
+    sections.push(players_section(name_of(game, team), team_totals))
+    sections.push(lineups_section(name_of(game, team), team_totals, analysis.are_points_certain))
+  }
+
+  sections.join("\n")
+}
+
+// A line for each finding, which is safe to print.
+fn problems(game: Game, analysis: Analysis) -> List<Text> {
+  analysis.findings.map(it => printf.replace_control_chars(it.describe(game.names.of(it.team))))
+}
+
+// Names are often written "Lee, J.", so a comma wouldn't do between them.
+const between_names = " / "
+
+fn describe_five(five: Five) -> Text {
+  if five is :disputed(_) { return "? (disputed)" }
+  var names = five.names()
+  names.grow_to(team_size, "?")
+  names.join(between_names)
+}
+
+fn name_of(game: Game, team: Team) -> Text { printf.replace_control_chars(game.names.of(team)) }
+
+fn headline(game: Game) -> Text {
+  scores = Team.all.map(team => "{name_of(game, team)} {game.final.of(team).points}")
+  "Final: {scores.join(", ")}\n"
+}
+
+fn problems_section(game: Game, analysis: Analysis) -> Text {
+  """
+    Problems in the log
+    {problems(game, analysis).join("\n")}
+    Below, ? stands for an unknown player, or marks a figure that these problems may have changed.
+
+    """
+}
+
+fn stints_section(game: Game, analysis: Analysis) -> Text {
+  is_certain = analysis.are_points_certain
+  var rows: List<List<Text>> = [["Period", "From", "To", "Team"] + tally_headings() + ["On court"]]
+  for stint in analysis.stints {
+    var label: List<Text> = ["{stint.period}", clock.show(stint.from), clock.show(stint.to)]
+    for team in Team.all {
+      figures = tally_cells(Tally.of(stint, team), is_certain)
+      rows.push(label + [name_of(game, team)] + figures + [describe_five(stint.fives.of(team))])
+      label = ["", "", ""]
+    }
+  }
+
+  var label: List<Text> = ["Total", "", ""]
+  for team in Team.all {
+    figures = tally_cells(totals.tally_all(analysis.stints, team), is_certain)
+    rows.push(label + [name_of(game, team)] + figures)
+    label = ["", "", ""]
+  }
+
+  titled_table("Stints", rows, [:left, :right, :right, :left, :right, :right, :right, :right])
+}
+
+fn players_section(team: Str, team_totals: Totals) -> Text {
+  totals_table("{team} players", "Player", team_totals.players.map(total_row))
+}
+
+fn lineups_section(team: Str, team_totals: Totals, are_points_certain: Bool) -> Text {
+  var rows = team_totals.lineups.map(total_row)
+  if team_totals.unestablished is some(tally) {
+    rows.push(tally_cells(tally, are_points_certain) + ["(five not established)"])
+  }
+
+  totals_table("{team} lineups", "Lineup", rows)
+}
+
+fn totals_table(title: Str, who: Text, rows: List<List<Text>>) -> Text {
+  titled_table(title, [tally_headings() + [who]] + rows, [:right, :right, :right, :right])
+}
+
+fn titled_table(title: Str, rows: [List<Text>], alignments: [unicode.Align]) -> Text {
+  lines = unicode.format_table(rows, alignments).lines().map(line => "{line.trim_end()}\n")
+  "{title}\n{lines.join("")}"
+}
+
+fn total_row(total: Total) -> List<Text> {
+  tally_cells(total.tally, total.is_certain) + [total.players.join(between_names)]
+}
+
+// The last column leaves room for a mark, so that the digits line up.
+fn tally_headings() -> List<Text> { ["Time", "For", "Against", "+/- "] }
+
+fn tally_cells(tally: Tally, is_certain: Bool) -> List<Text> {
+  sign = if tally.plus_minus() > 0 { "+" } else { "" }
+  mark = if is_certain { " " } else { "?" }
+  [clock.show(tally.time), "{tally.scored}", "{tally.allowed}", "{sign}{tally.plus_minus()}{mark}"]
+}
