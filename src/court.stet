@@ -27,11 +27,61 @@ pub data Rotation {
   findings: List<Finding>,
 }
 
+// The player does something, or leaves, before being subbed in.
+pub spec fn opens(period: [Play], team: Team, player: Player) -> Bool {
+  any at in 0..period.size {
+    period[at].needs(team, player)
+      and every earlier in 0..at { not period[earlier].brings_in(team, player) }
+  }
+}
+
+spec fn is_on_after(play: Play, team: Team, player: Player, was_on: Bool) -> Bool {
+  play.brings_in(team, player) or (was_on and not play.takes_out(team, player))
+}
+
+// The log puts the player on the court as the play at this position begins.
+pub spec fn is_on(period: [Play], team: Team, player: Player, at: Int) -> Bool {
+  if at <= 0 or at > period.size { return opens(period, team, player) }
+  is_on_after(period[at - 1], team, player, is_on(period, team, player, at - 1))
+}
+
+// The play neither needs someone who's off nor brings in someone who's on.
+pub spec fn fits(period: [Play], team: Team, at: Int) -> Bool {
+  require 0 <= at < period.size
+
+  every player: Player {
+    (if period[at].needs(team, player) { is_on(period, team, player, at) })
+      and (if period[at].brings_in(team, player) { not is_on(period, team, player, at) })
+  }
+}
+
 pub fn follow(period: [Play], team: Team) -> Rotation {
   require period.size > 0
+  claim result.fives.size == period.size
+
+  // Unless the period is disputed, it names just those whom the log puts on the court.
+  claim every at, five in result.fives {
+    five is :disputed(_)
+      or every player: Player { five.has(player) == is_on(period, team, player, at) }
+  }
+
+  // Nobody is shown on the bench while making a play, or on the court while coming in.
+  claim every at, five in result.fives { five is :disputed(_) or fits(period, team, at) }
+
+  // It's only disputed for a play that doesn't fit, or for more than five openers.
+  claim if result.fives.any(five => five is :disputed(_))
+      and every at in 0..period.size { fits(period, team, at) } {
+    any crowd: Set<Player> {
+      crowd.size > 5 and every player in crowd { opens(period, team, player) }
+    }
+  }
+
+  // No gap or contradiction goes unreported.
+  claim result.findings.is_empty() == every five in result.fives { five.is_complete() }
 
   openers = find_openers(period, team)
-  if openers.size > team_size {
+  opening = Set.of(names_of(openers))
+  if opening.size > team_size {
     crowded = Finding {
       line: openers[team_size].line,
       period: period[0].period,
@@ -39,24 +89,36 @@ pub fn follow(period: [Play], team: Team) -> Rotation {
       problem: :too_many_openers(openers),
     }
 
-    return disputed(period, team, [crowded] + clashes(period, team, openers))
+    return disputed(period, team, [crowded] + clashes(period, team, opening))
   }
 
-  contradictions = clashes(period, team, openers)
+  contradictions = clashes(period, team, opening)
   if not contradictions.is_empty() { return disputed(period, team, contradictions) }
 
   var findings = List<Finding>()
-  if openers.size < team_size {
+  if opening.size < team_size {
     findings.push(Finding.at(period[0], team, :too_few_openers(openers)))
   }
 
-  Rotation { fives: replay(period, team, openers), findings }
+  Rotation { fives: replay(period, team, opening), findings }
 }
 
 // Those who do something, or leave, before they're subbed in.
 fn find_openers(period: [Play], team: Team) -> List<Opener> {
+  claim every player: Player { names_of(result).has(player) == opens(period, team, player) }
+
   var openers = List<Opener>(), named = Set<Player>()
-  for play in period {
+  for at, play in period {
+    invariant every player: Player {
+      names_of(openers).has(player) == opens(period[..at], team, player)
+    }
+
+    invariant every player: Player {
+      named.has(player) == any earlier in 0..at {
+        period[earlier].needs(team, player) or period[earlier].brings_in(team, player)
+      }
+    }
+
     if play.team != team { continue }
     if play.player is some(player) and named.add(player) {
       openers.push(Opener { player, line: play.line })
@@ -68,10 +130,21 @@ fn find_openers(period: [Play], team: Team) -> List<Opener> {
   openers
 }
 
+fn names_of(openers: [Opener]) -> List<Player> { openers.map(opener => opener.player) }
+
 // The plays that don't fit with who was on the court.
-fn clashes(period: [Play], team: Team, openers: [Opener]) -> List<Finding> {
-  var on_court = Set.of(openers.map(opener => opener.player)), findings = List<Finding>()
-  for play in period {
+fn clashes(period: [Play], team: Team, opening: Set<Player>) -> List<Finding> {
+  proved require every player: Player { opening.has(player) == opens(period, team, player) }
+
+  claim result.is_empty() == every at in 0..period.size { fits(period, team, at) }
+
+  var on_court = copy opening, findings = List<Finding>()
+  for at, play in period {
+    invariant findings.is_empty() == every earlier in 0..at { fits(period, team, earlier) }
+    invariant if findings.is_empty() {
+      every player: Player { on_court.has(player) == is_on(period, team, player, at) }
+    }
+
     if play.team != team { continue }
 
     // Putting the player back on keeps one missing substitution from being reported at every play.
@@ -89,9 +162,26 @@ fn clashes(period: [Play], team: Team, openers: [Opener]) -> List<Finding> {
   findings
 }
 
-fn replay(period: [Play], team: Team, openers: [Opener]) -> List<Five> {
-  var on_court = Set.of(openers.map(opener => opener.player)), fives = List<Five>()
-  for play in period {
+fn replay(period: [Play], team: Team, opening: Set<Player>) -> List<Five> {
+  proved require every player: Player { opening.has(player) == opens(period, team, player) }
+
+  proved require every at in 0..period.size { fits(period, team, at) }
+  claim result.size == period.size
+  claim every five in result { five is :shown(players) and players.size == opening.size }
+
+  claim every at, five in result {
+    every player: Player { five.has(player) == is_on(period, team, player, at) }
+  }
+
+  var on_court = copy opening, fives = List<Five>()
+  for at, play in period {
+    invariant fives.size == at and on_court.size == opening.size
+    invariant every player: Player { on_court.has(player) == is_on(period, team, player, at) }
+    invariant every five in fives { five is :shown(players) and players.size == on_court.size }
+    invariant every earlier, five in fives {
+      every player: Player { five.has(player) == is_on(period, team, player, earlier) }
+    }
+
     fives.push(:shown(on_court))
     substitute(edit on_court, play, team)
   }
@@ -115,4 +205,38 @@ fn disputed(period: [Play], team: Team, take findings: List<Finding>) -> Rotatio
   }
 
   Rotation { fives, findings }
+}
+
+// Nobody is guessed. If `truth` is whether a player was really on at each play, and the log is true
+// to that, then they were on wherever the log is taken to put them on.
+pub proof fn nobody_is_guessed(period: [Play], team: Team, player: Player, truth: [Bool], at: Int) {
+  require truth.size == period.size + 1, 0 <= at < period.size
+  require every i, play in period {
+    if play.needs(team, player) { truth[i] }
+  }
+
+  require every i, play in period { truth[i + 1] == is_on_after(play, team, player, truth[i]) }
+  claim if is_on(period, team, player, at) { truth[at] }
+
+  if at > 0 {
+    nobody_is_guessed(period, team, player, truth, at - 1)
+  } else {
+    prove every i in 0..period.size {
+      if not truth[0] and every earlier in 0..i { not period[earlier].brings_in(team, player) } {
+        not truth[i]
+      }
+    } by {
+      stays_off(period, team, player, truth, i)
+    }
+  }
+}
+
+proof fn stays_off(period: [Play], team: Team, player: Player, truth: [Bool], at: Int) {
+  require truth.size == period.size + 1, 0 <= at < period.size
+  require every i, play in period { truth[i + 1] == is_on_after(play, team, player, truth[i]) }
+  claim if not truth[0] and every earlier in 0..at { not period[earlier].brings_in(team, player) } {
+    not truth[at]
+  }
+
+  if at > 0 { stays_off(period, team, player, truth, at - 1) }
 }
