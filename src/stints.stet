@@ -1,7 +1,7 @@
 // Cuts a game into stints.
 import ./clock
 import ./court { Five }
-import ./game { PerTeam, Play, Score, add_scores, no_score }
+import ./game { PerTeam, Play, Player, Score, Team, add_scores, no_score }
 
 pub data Stint {
   period: Int,
@@ -13,14 +13,66 @@ pub data Stint {
 
 pub fn Stint.length(self) -> Int { @from - @to }
 
+// The points of `scorer` over the stints in which `team` had this five on.
+spec fn points_with(stints: [Stint], team: Team, player: Player, scorer: Team) -> Int {
+  stints.sum(stint => if stint.fives.of(team).has(player) { stint.score.of(scorer) } else { 0 })
+}
+
+spec fn points_in(stints: [Stint], scorer: Team) -> Int {
+  stints.sum(stint => stint.score.of(scorer))
+}
+
+spec fn points_counted(
+  plays: [Play],
+  fives: [Five],
+  counted_at: [Size?],
+  player: Player,
+  scorer: Team,
+  done: Int,
+) -> Int {
+  require done <= plays.size, counted_at.size == plays.size
+
+  if done <= 0 { return 0 }
+  is_on = counted_at[done - 1] is some(owner) and owner < fives.size and fives[owner].has(player)
+  points_counted(plays, fives, counted_at, player, scorer, done - 1)
+    + if is_on { plays[done - 1].points(scorer) } else { 0 }
+}
+
 // `fives` and `counted_at` have an item for each play.
 pub fn build(plays: [Play], fives: PerTeam<List<Five>>, counted_at: [Size?]) -> List<Stint> {
   require fives.first.size == plays.size, fives.second.size == plays.size
   require counted_at.size == plays.size
 
+  // No point is lost or counted twice.
+  claim every scorer: Team {
+    points_in(result, scorer) == plays.sum(play => play.points(scorer))
+  }
+
+  // A player's stints hold just the points that count at a play that they were on for.
+  claim every team: Team, player: Player, scorer: Team {
+    points_with(result, team, player, scorer)
+      == points_counted(plays, fives.of(team), counted_at, player, scorer, plays.size)
+  }
+
   var spans = List.filled_by(plays.size, at => span_before(plays, fives, at))
   var unplaced = List<Stint>()
   for at, play in plays {
+    invariant spans.size == plays.size
+    invariant every i, span in spans {
+      identical(span.fives.first, fives.first[i]) and identical(span.fives.second, fives.second[i])
+    }
+
+    invariant every scorer: Team {
+      points_in(spans, scorer) + points_in(unplaced, scorer)
+        == plays[..at].sum(it => it.points(scorer))
+    }
+
+    invariant every team: Team, player: Player, scorer: Team {
+      points_with(unplaced, team, player, scorer) == 0
+        and points_with(spans, team, player, scorer)
+          == points_counted(plays, fives.of(team), counted_at, player, scorer, at)
+    }
+
     if counted_at[at] is some(owner) {
       spans[owner].score = add_scores(spans[owner].score, play.score())
     } else if play.score() != no_score {
@@ -59,8 +111,18 @@ fn stint_of_nobody(play: Play) -> Stint {
 // Joins neighbors that have the same ten. A span with no time and no points, as between two
 // substitutions in one stoppage, doesn't make a stint or break one.
 fn join(spans: [Stint]) -> List<Stint> {
+  claim every scorer: Team { points_in(result, scorer) == points_in(spans, scorer) }
+  claim every team: Team, player: Player, scorer: Team {
+    points_with(result, team, player, scorer) == points_with(spans, team, player, scorer)
+  }
+
   var stints = List<Stint>()
-  for span in spans {
+  for at, span in spans {
+    invariant every scorer: Team { points_in(stints, scorer) == points_in(spans[..at], scorer) }
+    invariant every team: Team, player: Player, scorer: Team {
+      points_with(stints, team, player, scorer) == points_with(spans[..at], team, player, scorer)
+    }
+
     if span.length() == 0 and span.score == no_score { continue }
 
     if edit stints.last() is some(last)
