@@ -13,6 +13,18 @@ pub data Analysis {
 }
 
 pub fn analyze(game: Game) -> Analysis {
+  // Each team's stints add up to its final score, and so to the final margin, or the report says
+  // that its figures are in doubt.
+  claim every team: Team {
+    stints.points_in(result.stints, team) == game.final.of(team).points
+      or (not result.findings.is_empty() and not result.are_points_certain)
+  }
+
+  // That only happens if the log's own plays miss its final score.
+  claim every team: Team {
+    stints.points_in(result.stints, team) == game.plays.sum(play => play.points(team))
+  }
+
   first = follow_game(game.plays, :first)
   second = follow_game(game.plays, :second)
   credits = free_throws.credit(game.plays)
@@ -40,6 +52,10 @@ fn follow_game(plays: [Play], team: Team) -> Rotation {
 }
 
 fn check_final_score(game: Game) -> List<Finding> {
+  claim result.is_empty() == every team: Team {
+    game.final.of(team).points == game.plays.sum(play => play.points(team))
+  }
+
   last = game.plays.last() else panic("a game has at least one period")
   var findings = List<Finding>()
   for team in Team.all {

@@ -13,12 +13,12 @@ pub data Stint {
 
 pub fn Stint.length(self) -> Int { @from - @to }
 
-// The points of `scorer` over the stints in which `team` had this five on.
-spec fn points_with(stints: [Stint], team: Team, player: Player, scorer: Team) -> Int {
+// The points of `scorer` over the stints in which `team` had this player on.
+pub spec fn points_with(stints: [Stint], team: Team, player: Player, scorer: Team) -> Int {
   stints.sum(stint => if stint.fives.of(team).has(player) { stint.score.of(scorer) } else { 0 })
 }
 
-spec fn points_in(stints: [Stint], scorer: Team) -> Int {
+pub spec fn points_in(stints: [Stint], scorer: Team) -> Int {
   stints.sum(stint => stint.score.of(scorer))
 }
 

@@ -2,7 +2,7 @@
 import ./analysis { Analysis }
 import ./court { Five }
 import ./game { Game, Play, Player, Team }
-import ./stints { Stint }
+import ./stints { Stint, points_with }
 
 pub data Tally { time: Int = 0, scored: Int = 0, allowed: Int = 0 }
 
@@ -39,7 +39,17 @@ data Gap { period: Int, five: Five }
 // For each player, the periods in which the log names them.
 type Roster = Map<Player, Set<Int>>
 
+spec fn is_tally_of_player(tally: Tally, stints: [Stint], team: Team, player: Player) -> Bool {
+  tally.scored == points_with(stints, team, player, team)
+    and tally.allowed == points_with(stints, team, player, team.opponent())
+}
+
 pub fn add_up(game: Game, analysis: Analysis, team: Team) -> Totals {
+  // A player's points for and against are those of the stints that they're known to be in.
+  claim every total in result.players {
+    total.players is [player] and is_tally_of_player(total.tally, analysis.stints, team, player)
+  }
+
   roster = roster_of(game.plays, team)
   gap_stints = analysis.stints.filter(stint => not stint.fives.of(team).is_complete())
   gaps = gap_stints.map(stint => Gap { period: stint.period, five: stint.fives.of(team) })
@@ -70,10 +80,29 @@ pub fn tally_all(stints: [Stint], team: Team) -> Tally {
 }
 
 fn tally_players(stints: [Stint], team: Team, everyone: [Player]) -> Map<Player, Tally> {
+  claim every player: Player {
+    is_tally_of_player(result.get(player) else Tally {}, stints, team, player)
+  }
+
   var tallies = Map.of(everyone, player => (player, Tally {}))
-  for stint in stints {
+  for at, stint in stints {
+    invariant every player: Player {
+      is_tally_of_player(tallies.get(player) else Tally {}, stints[..at], team, player)
+    }
+
     :shown(players) = stint.fives.of(team) else continue
-    for player in players { tallies.get_or_insert(player, Tally {}).add(stint, team) }
+    for player in players {
+      invariant every anyone: Player {
+        is_tally_of_player(
+          tallies.get(anyone) else Tally {},
+          stints[..if players.has(anyone) and not _rest.has(anyone) { at + 1 } else { at }],
+          team,
+          anyone,
+        )
+      }
+
+      tallies.get_or_insert(player, Tally {}).add(stint, team)
+    }
   }
 
   tallies
