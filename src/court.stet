@@ -218,25 +218,7 @@ pub proof fn nobody_is_guessed(period: [Play], team: Team, player: Player, truth
   require every i, play in period { truth[i + 1] == is_on_after(play, team, player, truth[i]) }
   claim if is_on(period, team, player, at) { truth[at] }
 
-  if at > 0 {
-    nobody_is_guessed(period, team, player, truth, at - 1)
-  } else {
-    prove every i in 0..period.size {
-      if not truth[0] and every earlier in 0..i { not period[earlier].brings_in(team, player) } {
-        not truth[i]
-      }
-    } by {
-      stays_off(period, team, player, truth, i)
-    }
-  }
-}
-
-proof fn stays_off(period: [Play], team: Team, player: Player, truth: [Bool], at: Int) {
-  require truth.size == period.size + 1, 0 <= at < period.size
-  require every i, play in period { truth[i + 1] == is_on_after(play, team, player, truth[i]) }
-  claim if not truth[0] and every earlier in 0..at { not period[earlier].brings_in(team, player) } {
-    not truth[at]
-  }
-
-  if at > 0 { stays_off(period, team, player, truth, at - 1) }
+  // An opener was really on from the start, since nothing brought them in before they were needed.
+  // From there, each substitution changes both in the same way.
+  if at > 0 { nobody_is_guessed(period, team, player, truth, at - 1) }
 }

@@ -22,6 +22,7 @@ pub spec fn points_in(stints: [Stint], scorer: Team) -> Int {
   stints.sum(stint => stint.score.of(scorer))
 }
 
+// The points of `scorer`, in the first `done` plays, that count where this player was on.
 spec fn points_counted(
   plays: [Play],
   fives: [Five],
@@ -57,11 +58,6 @@ pub fn build(plays: [Play], fives: PerTeam<List<Five>>, counted_at: [Size?]) -> 
   var spans = List.filled_by(plays.size, at => span_before(plays, fives, at))
   var unplaced = List<Stint>()
   for at, play in plays {
-    invariant spans.size == plays.size
-    invariant every i, span in spans {
-      identical(span.fives.first, fives.first[i]) and identical(span.fives.second, fives.second[i])
-    }
-
     invariant every scorer: Team {
       points_in(spans, scorer) + points_in(unplaced, scorer)
         == plays[..at].sum(it => it.points(scorer))
@@ -118,7 +114,6 @@ fn join(spans: [Stint]) -> List<Stint> {
 
   var stints = List<Stint>()
   for at, span in spans {
-    invariant every scorer: Team { points_in(stints, scorer) == points_in(spans[..at], scorer) }
     invariant every team: Team, player: Player, scorer: Team {
       points_with(stints, team, player, scorer) == points_with(spans[..at], team, player, scorer)
     }
