@@ -17,3 +17,18 @@
 5. A plus-minus is what was scored minus what was allowed while that player or lineup was on. If
    the log leaves it in doubt, it's marked.
 6. Every second of the game is in exactly one stint.
+
+## Other rules
+- Names of teams and players match whatever their case, and are shown as first spelled. Two
+  teammates need different names, but opponents don't. `?` isn't accepted as a name.
+- The teams are reported in the order that the log's plays first name them.
+- A ten that's on for no time and no points, as between two substitutions, has no stint.
+- A free throw's shooter is on the court when it's shot, even if they came in after the foul.
+- The clock hasn't run between one period's 0:00 and the next one's start, so a foul at the buzzer
+  can have its free throws there.
+- If a stoppage's free throws don't match its fouls, none of that team's and that kind is credited.
+- A team always has five on. One that plays short is reported as having a gap, or can't be logged.
+- Fouling out and ejections aren't enforced, since leagues differ.
+- A clock that goes back, a period out of order or a missing final score makes a log unreadable. Only
+  the first unreadable row is reported.
+- Players and lineups are listed by plus-minus, then by time, then by name.
