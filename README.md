@@ -30,7 +30,7 @@ can't be read (it says which line, and prints no report), and 3 if the output co
 ## The log
 
 A log is a UTF-8 CSV file with one row for each event, in the order they happened. Its header names
-these six columns, in any order. Other columns are ignored.
+these six columns, in any order. Other columns are ignored, but no two may have the same name.
 
     period,clock,team,event,player,detail
     1,12:00,,start,,

@@ -72,3 +72,19 @@ test "the plays have to reach the final score, and not just its margin" {
   expect analyze(game_of(rows, (4, 2))).findings.map(it => (it.line, it.problem))
     == [(15, :wrong_final_score(4, 2)), (16, :wrong_final_score(2, 0))]
 }
+
+test "problems of every kind are listed by line, whichever team or step they come from" {
+  rows = on(1, "A", "abcde")
+    + on(1, "B", "pqrs")
+    + ["1,9:00,B,free_throw,p,missed", "1,8:00,A,sub,a,b", "1,7:00,B,foul,p,1"]
+    + ["2,12:00,,start,,", "2,9:00,B,sub,p,p"]
+  expect analyze(game_of(rows, (0, 1))).findings.map(it => (it.line, it.period, it.team)) == [
+    (2, 1, :second),
+    (13, 1, :second),
+    (14, 1, :first),
+    (15, 1, :first),
+    (16, 2, :first),
+    (17, 2, :second),
+    (19, 2, :second),
+  ]
+}

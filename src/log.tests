@@ -36,8 +36,48 @@ test "a name keeps its first spelling within its team" {
   expect game.plays.filter_map(play => play.player) == ["Éva", "Éva", "ÉVA"]
 }
 
+// Each event of README.md's table that can only happen on the court.
+const court_events: List<(Text, Text, Action)> = [
+  ("made", "2", :basket(2)),
+  ("made", "3", :basket(3)),
+  ("missed", "", :other),
+  ("assist", "", :other),
+  ("block", "", :other),
+  ("rebound", "", :other),
+  ("steal", "", :other),
+  ("turnover", "", :other),
+  ("violation", "", :other),
+  ("jump", "", :other),
+  ("foul", "", :foul(:personal, 0)),
+  ("foul", "3", :foul(:personal, 3)),
+  ("free_throw", "made", :free_throw(:personal, true)),
+  ("free_throw", "Missed", :free_throw(:personal, false)),
+  ("technical_free_throw", "made", :free_throw(:technical, true)),
+  ("sub", "Bo", :substitution("Bo")),
+  ("on", "", :other),
+]
+
+const bench_events: List<Text> = ["technical", "ejection", "timeout"]
+
+test "each event on the court shows its player to be there" {
+  (event, detail, action) = each(court_events)
+  play = read(opening + "1,9:00,A,{event},Ann,{detail}\n" + finals).plays[1]
+  expect play
+    == Play { line: 3, period: 1, clock: 5400, elapsed: 1800, team: :first, player: "Ann", action }
+}
+
+test "every event is tried as one on the court or one on the bench" {
+  tried = court_events.map(((event, _, _)) => event) + bench_events + ["start", "final"]
+  expect Set.of(tried) == Set.of(Event.all.map(event => "{event.name}"))
+}
+
+test "a timeout needs no team, and keeps its place on the clock" {
+  game = read(opening + "1,9:00,,timeout,,\n" + finals)
+  expect game.plays.map(play => (play.clock, play.elapsed)) == [(7200, 0), (5400, 1800), (0, 7200)]
+}
+
 test "what can happen on the bench doesn't put anyone on the court" {
-  game = read(opening + "1,9:00,A,{each("technical", "ejection", "timeout")},Ann,\n" + finals)
+  game = read(opening + "1,9:00,A,{each(bench_events)},Ann,\n" + finals)
   expect game.plays.all(play => play.player is none)
 }
 
@@ -48,12 +88,16 @@ test "a bad row is refused with its line and the reason" {
     ("1,9,A,on,Ann,", "'9' isn't a clock time such as 7:05 or 0:03.4"),
     ("1,12:01,A,on,Ann,", "the clock goes back from 12:00 to 12:01"),
     ("2,9:00,A,on,Ann,", "this is in period 2, but the last to start was 1"),
+    ("2,0:00,A,final,,0", "this is in period 2, but the last to start was 1"),
+    ("1,12:00,,start,,", "the next period to start is 2"),
     ("3,12:00,,start,,", "the next period to start is 2"),
     ("2,0:00,,start,,", "a period starts with its length on the clock"),
     ("1,9:00,,made,Ann,2", "'made' needs a team"),
     ("1,9:00,A,made,Ann,1", "the detail of a made shot is 2 or 3"),
     ("1,9:00,A,foul,Ann,4", "the detail of a foul is how many free throws it awards, from 0 to 3"),
     ("1,9:00,A,free_throw,Ann,1", "the detail of a free throw is 'made' or 'missed'"),
+    ("1,9:00,A,on,,", "'on' needs a player"),
+    ("1,9:00,A,sub,Ann,?", "'?' isn't a name: leave an unknown player blank"),
     ("1,9:00,A,sub,,Bo", "'sub' needs a player"),
     ("1,9:00,A,sub,Ann,", "the detail of a sub is who comes in"),
     ("1,9:00,A,steal,?,", "'?' isn't a name: leave an unknown player blank"),
@@ -66,6 +110,8 @@ test "a bad row is refused with its line and the reason" {
 test "a log with the wrong shape is refused" {
   expect refusal("") == "1: the header has no 'period' column"
   expect refusal(opening + "1,9:00,A,dunk,Ann,\n").starts_with("3: 'dunk' isn't one of start, on,")
+  expect refusal("period,clock,team,event,player,detail,note,Note\n")
+    == "1: two columns have the same name"
   expect refusal(concat([opening, [0xe9]])) == "3: this isn't UTF-8 text"
   expect refusal("period,clock,team,event,player,detail\n" + finals)
     == "2: the log has to begin with a 'start' row"

@@ -92,6 +92,14 @@ test "each problem is reported with its line, what it affects is marked, and it 
   })
 }
 
+test "the stints with no known five are marked too, when the points are in doubt" with scenarios {
+  with_tool(() => {
+    input = example.replace("assist,Park", "assist,").replace("final,,13", "final,,15")
+    lines = squeezed(run_command("-", input).stdout)
+    expect lines.has("10:00 4 8 -4? (five not established)")
+  })
+}
+
 test "a name can't send codes to the terminal" with scenarios {
   with_tool(() => {
     input = example.replace("Owls", "O\u{1b}[2J").replace("turnover,Flynn", "turnover,\u{1b}c")

@@ -45,3 +45,19 @@ test "points that can't be placed put every total in doubt" {
   expect brief(totals_of(two_lineups + ["1,1:00,B,free_throw,p,missed"], (3, 2)).lineups)
     == "abcde 3, bcdef -2"
 }
+
+test "someone who only comes in is known to be on the bench until then, and not in a gap" {
+  second = ["2,12:00,,start,,"] + on(2, "A", "abcd") + ["2,5:00,A,sub,a,e"]
+  totals = totals_of(second, (0, 0))
+  expect brief(totals.players) == "b 0, c 0, d 0, a 0, e 0"
+  expect brief(totals.lineups) == "abcde 0"
+}
+
+test "ties are listed by most time, and then by name" {
+  totals = totals_of(["1,9:00,A,sub,a,g", "1,9:00,A,sub,b,f"], (0, 0))
+  expect brief(totals.players) == "c 0, d 0, e 0, f 0, g 0, a 0, b 0"
+  expect brief(totals.lineups) == "cdefg 0, abcde 0"
+
+  halves = totals_of(["1,6:00,A,sub,e,Z"], (0, 0))
+  expect brief(halves.lineups) == "Zabcd 0, abcde 0"
+}

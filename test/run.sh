@@ -32,5 +32,12 @@ expect_text out 'line 2: Elks: the log shows none of the five who opened period 
 expect_exit 2 "$PROGRAM" missing
 expect_text err 'no such file or folder'
 
+# A report that's lost mustn't pass for one that was printed.
+expect_exit 3 sh -c '"$PROGRAM" game.csv > /dev/full'
+expect_text err 'the output is incomplete'
+
+expect_exit 2 "$PROGRAM"
+expect_text err LOG
+
 expect_exit 0 "$PROGRAM" --help
 expect_text out usage
