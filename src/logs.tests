@@ -27,3 +27,8 @@ pub fn letters_of(five: Five) -> Text {
 
 // Opens a period with a to e on for A, and p to t on for B.
 pub fn usual_ten(period: Int) -> List<Text> { on(period, "A", "abcde") + on(period, "B", "pqrst") }
+
+// The report's lines, with single spaces between columns.
+pub fn squeezed(output: Str) -> List<Text> {
+  output.lines().map(line => line.words().list().join(" "))
+}

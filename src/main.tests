@@ -1,5 +1,6 @@
 // These tests run the real main on a simulated machine.
 import server/scenarios { CommandResult, run_command }
+import ./logs { squeezed }
 
 const example: Str = embed "../examples/game.csv"
 const example_report: Str = embed "../examples/game.txt"
@@ -7,9 +8,6 @@ const example_report: Str = embed "../examples/game.txt"
 fn with_tool(scene: fn()) {
   scenarios.run(main, autostart: false, files: [("game.csv", example)], scene)
 }
-
-// The report's lines, with single spaces between columns.
-fn squeezed(output: Str) -> List<Text> { output.lines().map(line => line.words().list().join(" ")) }
 
 test "the example's report, from a file or from standard input" with scenarios {
   with_tool(() => {

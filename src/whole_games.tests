@@ -3,70 +3,68 @@ import random
 import ./analysis { analyze }
 import ./game { Team }
 import ./log
+import ./logs { squeezed }
+import ./report
 import ./totals { Tally }
 
-const period_seconds = 300
+// All times are in tenths of a second.
+const period_lengths = [7200, 3000, 3000, 1207, 45, 1]
+const team_names: List<Text> = ["A", "B"]
 const squad: List<Text> = ["a", "b", "c", "d", "e", "f", "g"]  // Both teams use the same names.
 
 // Each team's five, in order of name. Team 0 is A.
 type Ten = List<List<Text>>
 
+// A stretch of a period with no substitution in it.
+data Spell { period: Int, from: Int, to: Int, ten: Ten, points: List<Int> = [0, 0] }
+
+fn Spell.tally(self, team: Int) -> Tally {
+  Tally { time: @from - @to, scored: @points[team], allowed: @points[1 - team] }
+}
+
 type Match {
   rng: random.Rng,
   rows: List<Text> = ["period,clock,team,event,player,detail"],
-  period: Int = 0,
-  seconds_left: Int = 0,
-  ten: Ten = [],
-  ten_by_second: List<Ten> = [],
-  points: List<Int> = [0, 0],
-  tallies: Map<(Int, List<Text>), Tally> = Map(),  // By team, and then one name or five.
+  spells: List<Spell> = [],
+  owed: List<(Int, Int)> = [],  // For each free throw to come, who shoots and its foul's spell.
 }
+
+fn clock_text(tenths: Int) -> Text {
+  seconds = tenths / 10
+  fraction = if tenths == seconds * 10 { "" } else { ".{tenths - seconds * 10}" }
+  "{seconds / 60}:{(seconds % 60).zero_pad(2)}{fraction}"
+}
+
+fn Match.now(self) -> edit Spell { @spells[@spells.size - 1] }
+
+fn Match.points(self, team: Int) -> Int { @spells.sum(spell => spell.points[team]) }
 
 fn Match.write(edit self, team: Int, rest: Str) {
-  time = "{@seconds_left / 60}:{(@seconds_left % 60).zero_pad(2)}"
-  @rows.push("{@period},{time},{["A", "B"][team]},{rest}")
+  @rows.push("{@now().period},{clock_text(@now().to)},{team_names[team]},{rest}")
 }
 
-fn Match.anyone(edit self, team: Int) -> Text { @ten[team][@rng.below(5)] }
-
-fn Match.count(edit self, ten: Ten, team: Int, more: Tally) {
-  var groups = ten[team].map(name => List.filled(1, name))
-  groups.push(ten[team])
-  for group in groups {
-    edit tally = @tallies.get_or_insert((team, group), Tally {})
-    tally.time += more.time
-    tally.scored += more.scored
-    tally.allowed += more.allowed
-  }
-}
-
-fn Match.score(edit self, ten: Ten, team: Int, points: Int) {
-  @points[team] += points
-  @count(ten, team, Tally { scored: points })
-  @count(ten, 1 - team, Tally { allowed: points })
-}
-
-fn Match.run_clock(edit self, seconds: Int) {
-  @seconds_left -= seconds
-  @ten_by_second.grow_by(seconds, @ten)
-  for team in 0..2 { @count(@ten, team, Tally { time: seconds * 10 }) }
+fn Match.anyone(edit self, team: Int) -> Text {
+  at = @rng.below(5)
+  @now().ten[team][at]
 }
 
 fn Match.maybe_substitute(edit self) {
   while @rng.chance(0.3) {
     team = @rng.below(2)
-    enters = squad.filter(name => not @ten[team].has(name))[@rng.below(2)]
-    leaves = replace(edit @ten[team][@rng.below(5)], enters)
-    @ten[team].sort()
+    var ten = copy @now().ten
+    enters = squad.filter(name => not ten[team].has(name))[@rng.below(2)]
+    leaves = replace(edit ten[team][@rng.below(5)], enters)
+    ten[team].sort()
     @write(team, "sub,{leaves},{enters}")
+    @spells.push(Spell { period: @now().period, from: @now().to, to: @now().to, ten })
   }
 }
 
-fn Match.shoot(edit self, event: Str, team: Int, ten_at_foul: Ten) {
+fn Match.shoot(edit self, event: Str, team: Int, spell_of_foul: Int) {
   @maybe_substitute()
   is_made = @rng.chance(0.7)
   @write(team, "{event},{@anyone(team)},{if is_made { "made" } else { "missed" }}")
-  if is_made { @score(ten_at_foul, team, 1) }
+  if is_made { @spells[spell_of_foul].points[team] += 1 }
 }
 
 fn Match.maybe_technical(edit self) {
@@ -74,43 +72,50 @@ fn Match.maybe_technical(edit self) {
   if not @rng.chance(0.2) { return }
   team = @rng.below(2)
   @write(team, "technical,{squad[@rng.below(7)]},1")
-  @shoot("technical_free_throw", 1 - team, @ten)
+  @shoot("technical_free_throw", 1 - team, @spells.size - 1)
 }
 
-fn Match.fouls(edit self, team: Int) {
-  var owed = List<Ten>()
-  for _ in 0..1 + @rng.below(2) {
-    awarded = @rng.below(4)
+fn Match.fouls(edit self) {
+  for _ in 0..1 + @rng.below(3) {
+    (team, awarded) = (@rng.below(2), @rng.below(4))
     @write(team, "foul,{@anyone(team)},{awarded}")
-    owed.grow_by(awarded, @ten)
+    @owed.grow_by(awarded, (1 - team, @spells.size - 1))
     @maybe_technical()
   }
 
-  for ten in owed { @shoot("free_throw", 1 - team, ten) }
+  // Those for a foul at the buzzer may wait for the next period.
+  if @now().to > 0 or @rng.chance(0.5) { @shoot_what_is_owed() }
 }
 
-fn Match.play_period(edit self, is_fully_logged: Bool) {
-  @period += 1
-  @seconds_left = period_seconds
-  @ten = [@rng.sample(squad, 5).sorted(), @rng.sample(squad, 5).sorted()]
+fn Match.shoot_what_is_owed(edit self) {
+  for (team, spell) in replace(edit @owed, []) { @shoot("free_throw", team, spell) }
+}
+
+fn Match.play_period(edit self, period: Int, is_fully_logged: Bool) {
+  length = period_lengths[@rng.below(period_lengths.size)]
+  ten: Ten = [@rng.sample(squad, 5).sorted(), @rng.sample(squad, 5).sorted()]
+  @spells.push(Spell { period, from: length, to: length, ten })
   @write(0, "start,,")
   if is_fully_logged {
-    for team, five in copy @ten {
+    for team, five in ten {
       for name in five { @write(team, "on,{name},") }
     }
   }
 
-  while @seconds_left > 0 {
-    @run_clock(min(@rng.below(40), @seconds_left))
+  @shoot_what_is_owed()
+  while @now().to > 0 {
+    run = if @rng.chance(0.2) { @rng.below(3) } else { @rng.below(length / 7 + 2) }
+    @now().to = max(@now().to - run, 0)
     team = @rng.below(2)
     points = 2 + @rng.below(2)
-    match @rng.below(4) {
-      0 => @fouls(team)
+    match @rng.below(5) {
+      0 => @fouls()
       1 => @write(team, "rebound,{@anyone(team)},")
       2 => @maybe_technical()
+      3 => {}
       else => {
         @write(team, "made,{@anyone(team)},{points}")
-        @score(@ten, team, points)
+        @now().points[team] += points
       }
     }
   }
@@ -118,9 +123,20 @@ fn Match.play_period(edit self, is_fully_logged: Bool) {
 
 fn play(seed: u32, is_fully_logged: Bool) -> Match {
   var played = Match { rng: random.new(seed) }
-  for _ in 0..1 + played.rng.below(4) { played.play_period(is_fully_logged) }
-  for team in 0..2 { played.write(team, "final,,{played.points[team]}") }
+  for period in 1..=1 + played.rng.below(5) { played.play_period(period, is_fully_logged) }
+  played.shoot_what_is_owed()
+  for team in 0..2 { played.write(team, "final,,{played.points(team)}") }
   played
+}
+
+// The true total of one player, or of five.
+fn Match.tally(self, team: Int, players: [Text]) -> Tally {
+  spells = @spells.filter(spell => players.all(name => spell.ten[team].has(name)))
+  Tally {
+    time: spells.sum(spell => spell.tally(team).time),
+    scored: spells.sum(spell => spell.tally(team).scored),
+    allowed: spells.sum(spell => spell.tally(team).allowed),
+  }
 }
 
 // Checks everything that's stated as fact, and returns whether the log had no problems.
@@ -129,38 +145,94 @@ fn Match.check_facts(self) -> Bool {
   found = analyze(logged)
   for team in Team.all {
     at = if logged.names.of(team) == "A" { 0 } else { 1 }
-    var second = 0
-    for stint in found.stints.filter(it => it.from != it.to) {
-      expect stint.period * period_seconds - stint.from / 10 == second
-      for _ in 0..(stint.from - stint.to) / 10 {
-        expect stint.fives.of(team).names().all(name => @ten_by_second[second][at].has(name))
-        second += 1
+
+    // The stints share out the time of each spell, and name nobody who wasn't on for it.
+    expect found.stints.sum(stint => stint.length()) == @tally(at, []).time
+    for spell in @spells {
+      var left = spell.from
+      for stint in found.stints.filter(it => it.period == spell.period) {
+        (from, to) = (min(stint.from, spell.from), max(stint.to, spell.to))
+        if from <= to { continue }
+        expect from == left
+        expect stint.fives.of(team).names().all(name => spell.ten[at].has(name))
+        left = to
       }
+
+      expect left == spell.to
     }
 
-    expect second == @ten_by_second.size
     if not found.findings.any(it => it.problem is :wrong_final_score(_, _)) {
-      expect found.stints.sum(stint => stint.score.of(team)) == @points[at]
+      expect found.stints.sum(stint => stint.score.of(team)) == @points(at)
     }
 
     sums = totals.add_up(logged, found, team)
     stated = (sums.players + sums.lineups).filter(total => total.is_certain)
-    for total in stated {
-      expect total.tally == (@tallies.get((at, total.players)) else Tally {})
-    }
+    for total in stated { expect total.tally == @tally(at, total.players) }
 
     if not found.findings.is_empty() { continue }
 
-    for (side, group), tally in @tallies {
-      if side == at and tally != Tally {} { expect stated.any(total => total.players == group) }
+    for spell in @spells.filter(it => it.tally(at) != Tally {}) {
+      expect stated.any(total => total.players == spell.ten[at])
+      expect spell.ten[at].all(name => stated.any(total => total.players == [name]))
     }
   }
 
   found.findings.is_empty()
 }
 
+fn Match.true_stints(self) -> List<Spell> {
+  counted = @spells.filter(spell => spell.tally(0) != Tally {})
+  counted.chunks_by(spell => (spell.period, copy spell.ten)).map(run => Spell {
+    ..run[0],
+    to: run[run.size - 1].to,
+    points: [run.sum(spell => spell.points[0]), run.sum(spell => spell.points[1])],
+  })
+}
+
+fn figures(tally: Tally) -> Text {
+  margin = tally.scored - tally.allowed
+  "{clock_text(tally.time)} {tally.scored} {tally.allowed} {if margin > 0 { "+" } else { "" }}{margin}"
+}
+
+fn Match.true_totals(self, team: Int, groups: [List<Text>]) -> List<Text> {
+  var rows = Set.of(groups).keys().sorted().map(group => (@tally(team, group), group.join(" / ")))
+  rows.sort_by(((tally, _)) => -tally.time)
+  rows.sort_by(((tally, _)) => tally.allowed - tally.scored)
+  rows.map(((tally, names)) => "{figures(tally)} {names}")
+}
+
+// What a full log's report has to say, with single spaces between columns.
+fn Match.true_report(self) -> List<Text> {
+  heading = "Time For Against +/-"
+  var lines: List<Text> = ["Final: A {@points(0)}, B {@points(1)}", ""]
+  lines += ["Stints", "Period From To Team {heading} On court"]
+  for stint in @true_stints() {
+    time = "{stint.period} {clock_text(stint.from)} {clock_text(stint.to)}"
+    lines.push("{time} A {figures(stint.tally(0))} {stint.ten[0].join(" / ")}")
+    lines.push("B {figures(stint.tally(1))} {stint.ten[1].join(" / ")}")
+  }
+
+  lines += ["Total A {figures(@tally(0, []))}", "B {figures(@tally(1, []))}"]
+  for team, name in team_names {
+    players = @spells.flat_map(spell => copy spell.ten[team]).map(it => List.filled(1, it))
+    lineups = @true_stints().map(stint => copy stint.ten[team])
+    lines += ["", "{name} players", "{heading} Player"]
+    lines += @true_totals(team, players)
+    lines += ["", "{name} lineups", "{heading} Lineup"]
+    lines += @true_totals(team, lineups)
+  }
+
+  lines
+}
+
 test "a full log gives the true stints and totals" (seed: u32) {
   expect play(seed, true).check_facts()
+}
+
+test "a full log's report is the true one, line for line" (seed: u32) {
+  played = play(seed, true)
+  logged = log.read(played.rows.join("\n"))
+  expect squeezed(report.text(logged, analyze(logged))) == played.true_report()
 }
 
 test "when openers have to be inferred, all that's stated is true" (seed: u32) {
