@@ -1,4 +1,6 @@
+import random
 import ./logs { game_of, on, usual_ten }
+import ./openings { possible_periods }
 
 // A's totals, in a game that opens with the usual ten.
 fn totals_of(rows: [Text], final: (Int, Int)) -> Totals {
@@ -60,4 +62,59 @@ test "ties are listed by most time, and then by name" {
 
   halves = totals_of(["1,6:00,A,sub,e,Z"], (0, 0))
   expect brief(halves.lineups) == "Zabcd 0, abcde 0"
+}
+
+test "a lineup isn't in doubt if its fifth is known to be on the bench during the gap" {
+  second = ["2,12:00,,start,,"] + on(2, "A", "abcd") + ["2,5:00,A,sub,a,f"]
+  expect brief(totals_of(["1,9:00,A,sub,e,f"] + second, (0, 0)).lineups) == "abcdf 0, abcde 0?"
+}
+
+// A's rows for a period, which may leave out some of its openers or name a sixth.
+fn random_period(edit rng: random.Rng, period: Int) -> List<Text> {
+  var squad = "abcdefg".char_list()
+  rng.shuffle(edit squad)
+  var rows =
+    on(period, "A", squad[..[2, 4, 4, 4, 5, 5, 5, 6][rng.below(8)]].map(it => "{it}").join(""))
+  for minute in reverse 1..=rng.below(4) {
+    (leaves, enters) = (rng.below(5), 5 + rng.below(2))
+    rows.push("{period},{minute}:00,A,sub,{squad[leaves]},{squad[enters]}")
+    squad.swap(leaves, enters)
+  }
+
+  rows
+}
+
+// How long these players were all on, if `fives` were on at the period's plays.
+fn time_together(period: [Play], fives: [List<Text>], players: [Player]) -> Int {
+  var time = 0
+  for at in 1..period.size {
+    if players.all(player => fives[at].has(player)) {
+      time += period[at - 1].clock - period[at].clock
+    }
+  }
+
+  time
+}
+
+test "a total is unmarked exactly when it's the same whichever fives opened" (seed: u32) {
+  var rng = random.new(seed), rows = List<Text>()
+  for period in 1..=3 {
+    if period > 1 { rows.push("{period},12:00,,start,,") }
+    rows += random_period(edit rng, period)
+  }
+
+  played = game_of(rows)
+  periods = played.plays.chunks_by(play => play.period)
+  possible = periods.map(period => possible_periods(period))
+  totals = add_up(played, analysis.analyze(played), :first)
+  for total in totals.players + totals.lineups {
+    var is_settled = true, time = 0
+    for at, period in periods {
+      times = Set.of(possible[at].map(fives => time_together(period, fives, total.players)))
+      if times.keys() is [only] { time += only } else { is_settled = false }
+    }
+
+    expect total.is_certain == is_settled
+    if is_settled { expect total.tally.time == time }
+  }
 }
