@@ -81,6 +81,23 @@ pub fn Play.takes_out(self, team: Team, player: Player) -> Bool {
   @action is :substitution(_) and @needs(team, player)
 }
 
+// The clock only runs down, and each period has reached 0:00 before the next one starts.
+pub spec fn follows(play: Play, previous: Play) -> Bool {
+  if play.period == previous.period {
+    play.clock <= previous.clock and play.elapsed == previous.elapsed + previous.clock - play.clock
+  } else {
+    play.period == previous.period + 1 and previous.clock == 0 and play.elapsed == previous.elapsed
+  }
+}
+
+pub spec fn is_in_order(plays: [Play]) -> Bool {
+  every at in 1..plays.size { follows(plays[at], plays[at - 1]) }
+}
+
+pub spec fn is_whole_game(plays: [Play]) -> Bool {
+  is_in_order(plays) and plays.size > 0 and plays[plays.size - 1].clock == 0
+}
+
 pub data FinalScore { line: Int, points: Size }
 
 pub data Game {

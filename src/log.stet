@@ -2,7 +2,9 @@
 import csv
 import unicode
 import ./clock
-import ./game { Action, FinalScore, FoulKind, Game, PerTeam, Play, Player, Team }
+import ./game {
+  Action, FinalScore, FoulKind, Game, PerTeam, Play, Player, Team, is_in_order, is_whole_game,
+}
 
 // A log that doesn't follow the format. One that follows it may still contradict itself.
 pub data Unreadable { line: Int, reason: Text }
@@ -47,8 +49,12 @@ type Draft {
   plays: List<Play> = [],
   finals: Map<Team, FinalScore> = Map(),
 }
+  claim is_in_order(@plays)
+  claim @finals.is_empty() or not @plays.is_empty()
 
 pub fn read(bytes: [u8]) -> Game {
+  claim if succeeds { is_whole_game(result.plays) }
+
   var draft = Draft {}, last_line = 1
   {
     var reader = csv.named_reader(decode(bytes), ',')
