@@ -2,7 +2,7 @@
 import ./court { Rotation }
 import ./findings { Finding, Problem }
 import ./free_throws
-import ./game { Game, PerTeam, Play, Team }
+import ./game { Game, PerTeam, Play, Team, is_played, is_whole_game }
 import ./stints { Stint }
 
 pub data Analysis {
@@ -13,6 +13,13 @@ pub data Analysis {
 }
 
 pub fn analyze(game: Game) -> Analysis {
+  proved require is_whole_game(game.plays)
+
+  // Every tenth of a second of the game is in exactly one stint, and no stint has any other time.
+  claim every period: Int, tenth: Int {
+    stints.count_covering(result.stints, period, tenth) == Int(is_played(game.plays, period, tenth))
+  }
+
   // Each team's stints add up to its final score, and so to the final margin, or the report says
   // that its figures are in doubt.
   claim every team: Team {

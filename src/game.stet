@@ -98,6 +98,11 @@ pub spec fn is_whole_game(plays: [Play]) -> Bool {
   is_in_order(plays) and plays.size > 0 and plays[plays.size - 1].clock == 0
 }
 
+// Whether the period has the tenth of a second that ends at this clock reading.
+pub spec fn is_played(plays: [Play], period: Int, tenth: Int) -> Bool {
+  any play in plays { play.period == period and 0 <= tenth < play.clock }
+}
+
 pub data FinalScore { line: Int, points: Size }
 
 pub data Game {

@@ -1,7 +1,9 @@
 // Cuts a game into stints.
+part proofs/stints
+
 import ./clock
 import ./court { Five }
-import ./game { PerTeam, Play, Player, Score, Team, add_scores, no_score }
+import ./game { PerTeam, Play, Player, Score, Team, add_scores, is_played, is_whole_game, no_score }
 
 pub data Stint {
   period: Int,
@@ -12,6 +14,11 @@ pub data Stint {
 }
 
 pub fn Stint.length(self) -> Int { @from - @to }
+
+// How many stints have the tenth of a second that ends at this clock reading.
+pub spec fn count_covering(stints: [Stint], period: Int, tenth: Int) -> Int {
+  stints.count(stint => stint.period == period and stint.to <= tenth < stint.from)
+}
 
 // The points of `scorer` over the stints in which `team` had this player on.
 pub spec fn points_with(stints: [Stint], team: Team, player: Player, scorer: Team) -> Int {
@@ -43,6 +50,11 @@ spec fn points_counted(
 pub fn build(plays: [Play], fives: PerTeam<List<Five>>, counted_at: [Size?]) -> List<Stint> {
   require fives.first.size == plays.size, fives.second.size == plays.size
   require counted_at.size == plays.size
+  proved require is_whole_game(plays)
+
+  claim every period: Int, tenth: Int {
+    count_covering(result, period, tenth) == Int(is_played(plays, period, tenth))
+  }
 
   // No point is lost or counted twice.
   claim every scorer: Team {
@@ -58,6 +70,8 @@ pub fn build(plays: [Play], fives: PerTeam<List<Five>>, counted_at: [Size?]) -> 
   var spans = List.filled_by(plays.size, at => span_before(plays, fives, at))
   var unplaced = List<Stint>()
   for at, play in plays {
+    invariant are_spans_of(spans, plays, fives)
+    invariant every stint in unplaced { stint.from == stint.to }
     invariant every scorer: Team {
       points_in(spans, scorer) + points_in(unplaced, scorer)
         == plays[..at].sum(it => it.points(scorer))
@@ -75,6 +89,14 @@ pub fn build(plays: [Play], fives: PerTeam<List<Five>>, counted_at: [Size?]) -> 
       unplaced.push(stint_of_nobody(play))
     }
   }
+
+  prove every period: Int, tenth: Int {
+    count_covering(spans, period, tenth) == Int(is_played(plays, period, tenth))
+  } by {
+    spans_cover_the_game(spans, plays, fives, period, tenth, plays.size)
+  }
+
+  prove every period: Int, tenth: Int { count_covering(unplaced, period, tenth) == 0 }
 
   (join(spans) + unplaced).sorted_by(stint => (stint.period, -stint.from, -stint.to))
 }
@@ -107,6 +129,11 @@ fn stint_of_nobody(play: Play) -> Stint {
 // Joins neighbors that have the same ten. A span with no time and no points, as between two
 // substitutions in one stoppage, doesn't make a stint or break one.
 fn join(spans: [Stint]) -> List<Stint> {
+  proved require is_unbroken(spans)
+  claim every period: Int, tenth: Int {
+    count_covering(result, period, tenth) == count_covering(spans, period, tenth)
+  }
+
   claim every scorer: Team { points_in(result, scorer) == points_in(spans, scorer) }
   claim every team: Team, player: Player, scorer: Team {
     points_with(result, team, player, scorer) == points_with(spans, team, player, scorer)
@@ -114,6 +141,11 @@ fn join(spans: [Stint]) -> List<Stint> {
 
   var stints = List<Stint>()
   for at, span in spans {
+    invariant if stints.last() is some(last) { at > 0 and leads_up_to(last, spans[at - 1]) }
+    invariant every period: Int, tenth: Int {
+      count_covering(stints, period, tenth) == count_covering(spans[..at], period, tenth)
+    }
+
     invariant every team: Team, player: Player, scorer: Team {
       points_with(stints, team, player, scorer) == points_with(spans[..at], team, player, scorer)
     }
