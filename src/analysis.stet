@@ -1,8 +1,12 @@
 // Turns a game into its stints, and lists what's wrong with its log.
+part proofs/analysis
+
 import ./court { Rotation }
 import ./findings { Finding, Problem }
 import ./free_throws
-import ./game { Game, PerTeam, Play, Team, is_played, is_whole_game }
+import ./game {
+  Game, PerTeam, Play, Team, is_played, is_whole_game, period_end, period_start, time_before,
+}
 import ./stints { Stint }
 
 pub data Analysis {
@@ -12,12 +16,30 @@ pub data Analysis {
   are_points_certain: Bool,
 }
 
+spec fn has_ten_at(stint: Stint, plays: [Play], at: Int) -> Bool {
+  stint.fives.first.is_true_to(plays, :first, at)
+    and stint.fives.second.is_true_to(plays, :second, at)
+}
+
 pub fn analyze(game: Game) -> Analysis {
   proved require is_whole_game(game.plays)
 
   // Every tenth of a second of the game is in exactly one stint, and no stint has any other time.
   claim every period: Int, tenth: Int {
     stints.count_covering(result.stints, period, tenth) == Int(is_played(game.plays, period, tenth))
+  }
+
+  // Whenever the clock runs, its stint names just those whom the log has on the court then.
+  claim every at in 0..game.plays.size {
+    time_before(game.plays, at) == 0 or any stint in result.stints {
+      stint.has_time_before(game.plays, at) and has_ten_at(stint, game.plays, at)
+    }
+  }
+
+  // Nor does a stint with no time name a ten that wasn't on at one of its plays.
+  claim every stint in result.stints {
+    stint.is_of_nobody()
+      or any at, play in game.plays { stint.reaches(play) and has_ten_at(stint, game.plays, at) }
   }
 
   // Each team's stints add up to its final score, and so to the final margin, or the report says
@@ -48,8 +70,17 @@ pub fn analyze(game: Game) -> Analysis {
 
 // Changes between periods aren't logged, so each period is worked out from its own plays.
 fn follow_game(plays: [Play], team: Team) -> Rotation {
+  claim result.fives.size == plays.size
+  claim every at, five in result.fives { five.is_true_to(plays, team, at) }
+
   var whole = Rotation { fives: [], findings: [] }
-  for period in plays.chunks_by(play => play.period) {
+  periods = plays.chunks_by(play => play.period)
+  for nth, period in periods {
+    invariant is_between_periods(plays, whole.fives.size)
+    invariant identical(periods[nth..], plays[whole.fives.size..].chunks_by(play => play.period))
+    invariant every at, five in whole.fives { five.is_true_to(plays, team, at) }
+
+    proof next_chunk_is_a_period(plays, whole.fives.size, periods[nth..])
     rotation = court.follow(period, team)
     whole.fives += rotation.fives
     whole.findings += rotation.findings

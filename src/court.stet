@@ -1,6 +1,6 @@
 // Works out which of a team's players were on the court at each play of a period.
 import ./findings { Finding, Opener }
-import ./game { Play, Player, Team }
+import ./game { Play, Player, Team, period_around, period_start }
 
 pub const team_size = 5
 
@@ -55,6 +55,33 @@ pub spec fn fits(period: [Play], team: Team, at: Int) -> Bool {
   }
 }
 
+// More than five players do something, or leave, before they're subbed in.
+spec fn is_crowded(period: [Play], team: Team) -> Bool {
+  any crowd: Set<Player> {
+    crowd.size > 5 and every player in crowd { opens(period, team, player) }
+  }
+}
+
+pub spec fn is_contradicted(period: [Play], team: Team) -> Bool {
+  opaque
+  is_crowded(period, team) or any at in 0..period.size { not fits(period, team, at) }
+}
+
+// In a whole game's plays, the log establishes that the player is on as the one at `at` begins.
+pub spec fn is_shown(plays: [Play], team: Team, player: Player, at: Int) -> Bool {
+  require 0 <= at < plays.size
+
+  period = period_around(plays, at)
+  not is_contradicted(period, team) and is_on(period, team, player, at - period_start(plays, at))
+}
+
+// It names all those whom the log establishes at this play of the game, and nobody else.
+pub spec fn Five.is_true_to(self, plays: [Play], team: Team, at: Int) -> Bool {
+  0 <= at < plays.size
+    and (self is :disputed(_)) == is_contradicted(period_around(plays, at), team)
+    and every player: Player { @has(player) == is_shown(plays, team, player, at) }
+}
+
 pub fn follow(period: [Play], team: Team) -> Rotation {
   require period.size > 0
   claim result.fives.size == period.size
@@ -68,19 +95,15 @@ pub fn follow(period: [Play], team: Team) -> Rotation {
   // Nobody is shown on the bench while making a play, or on the court while coming in.
   claim every at, five in result.fives { five is :disputed(_) or fits(period, team, at) }
 
-  // It's only disputed for a play that doesn't fit, or for more than five openers.
-  claim if result.fives.any(five => five is :disputed(_))
-      and every at in 0..period.size { fits(period, team, at) } {
-    any crowd: Set<Player> {
-      crowd.size > 5 and every player in crowd { opens(period, team, player) }
-    }
-  }
+  // It's disputed throughout for a play that doesn't fit or a sixth opener, and otherwise nowhere.
+  claim every five in result.fives { (five is :disputed(_)) == is_contradicted(period, team) }
 
   // No gap or contradiction goes unreported.
   claim result.findings.is_empty() == every five in result.fives { five.is_complete() }
 
   openers = find_openers(period, team)
   opening = Set.of(names_of(openers))
+  proof crowd_is_among_openers(period, team, opening)
   if opening.size > team_size {
     crowded = Finding {
       line: openers[team_size].line,
@@ -221,4 +244,15 @@ pub proof fn nobody_is_guessed(period: [Play], team: Team, player: Player, truth
   // An opener was really on from the start, since nothing brought them in before they were needed.
   // From there, each substitution changes both in the same way.
   if at > 0 { nobody_is_guessed(period, team, player, truth, at - 1) }
+}
+
+proof fn crowd_is_among_openers(period: [Play], team: Team, opening: Set<Player>) {
+  require every player: Player { opening.has(player) == opens(period, team, player) }
+  claim is_crowded(period, team) == (opening.size > 5)
+
+  prove every crowd: Set<Player> {
+    if every player in crowd { opens(period, team, player) } { crowd.size <= opening.size }
+  } by {
+    pigeonhole(crowd.keys(), player => player, opening.keys())
+  }
 }

@@ -103,6 +103,41 @@ pub spec fn is_played(plays: [Play], period: Int, tenth: Int) -> Bool {
   any play in plays { play.period == period and 0 <= tenth < play.clock }
 }
 
+// The position of the first play of the period that the play at `at` is in.
+pub spec fn period_start(plays: [Play], at: Int) -> Int {
+  require 0 <= at < plays.size
+  claim 0 <= result <= at
+
+  if at > 0 and plays[at - 1].period == plays[at].period { period_start(plays, at - 1) } else { at }
+}
+
+// The position after that period's last play.
+pub spec fn period_end(plays: [Play], at: Int) -> Int {
+  require 0 <= at < plays.size
+  decreases plays.size - at
+  claim at < result <= plays.size
+
+  goes_on = at + 1 < plays.size and plays[at + 1].period == plays[at].period
+  if goes_on { period_end(plays, at + 1) } else { at + 1 }
+}
+
+pub spec fn period_around(plays: [Play], at: Int) -> [Play] {
+  require 0 <= at < plays.size
+
+  plays[period_start(plays, at)..period_end(plays, at)]
+}
+
+// The time that passed between the play before this one and this one.
+pub spec fn time_before(plays: [Play], at: Int) -> Int {
+  require 0 <= at < plays.size
+
+  if at > 0 and plays[at - 1].period == plays[at].period {
+    plays[at - 1].clock - plays[at].clock
+  } else {
+    0
+  }
+}
+
 pub data FinalScore { line: Int, points: Size }
 
 pub data Game {

@@ -3,7 +3,9 @@ part proofs/stints
 
 import ./clock
 import ./court { Five }
-import ./game { PerTeam, Play, Player, Score, Team, add_scores, is_played, is_whole_game, no_score }
+import ./game {
+  PerTeam, Play, Player, Score, Team, add_scores, is_played, is_whole_game, no_score, time_before,
+}
 
 pub data Stint {
   period: Int,
@@ -14,6 +16,21 @@ pub data Stint {
 }
 
 pub fn Stint.length(self) -> Int { @from - @to }
+
+// The play is made during the stint, or as it begins or ends.
+pub spec fn Stint.reaches(self, play: Play) -> Bool {
+  @period == play.period and @to <= play.clock <= @from
+}
+
+// All the time between this play and the one before it is in the stint.
+pub spec fn Stint.has_time_before(self, plays: [Play], at: Int) -> Bool {
+  0 < at < plays.size and @reaches(plays[at - 1]) and @reaches(plays[at])
+}
+
+// It's a free throw's, whose foul isn't known.
+pub spec fn Stint.is_of_nobody(self) -> Bool {
+  @from == @to and @fives.first is :disputed(_) and @fives.second is :disputed(_)
+}
 
 // How many stints have the tenth of a second that ends at this clock reading.
 pub spec fn count_covering(stints: [Stint], period: Int, tenth: Int) -> Int {
@@ -46,6 +63,10 @@ spec fn points_counted(
     + if is_on { plays[done - 1].points(scorer) } else { 0 }
 }
 
+pub spec fn Stint.has_ten_of(self, fives: PerTeam<List<Five>>, at: Int) -> Bool {
+  fives.first.get(at) == @fives.first and fives.second.get(at) == @fives.second
+}
+
 // `fives` and `counted_at` have an item for each play.
 pub fn build(plays: [Play], fives: PerTeam<List<Five>>, counted_at: [Size?]) -> List<Stint> {
   require fives.first.size == plays.size, fives.second.size == plays.size
@@ -54,6 +75,17 @@ pub fn build(plays: [Play], fives: PerTeam<List<Five>>, counted_at: [Size?]) -> 
 
   claim every period: Int, tenth: Int {
     count_covering(result, period, tenth) == Int(is_played(plays, period, tenth))
+  }
+
+  claim every at in 0..plays.size {
+    time_before(plays, at) == 0 or any stint in result {
+      stint.has_time_before(plays, at) and stint.has_ten_of(fives, at)
+    }
+  }
+
+  claim every stint in result {
+    stint.is_of_nobody()
+      or any at, play in plays { stint.reaches(play) and stint.has_ten_of(fives, at) }
   }
 
   // No point is lost or counted twice.
@@ -71,7 +103,7 @@ pub fn build(plays: [Play], fives: PerTeam<List<Five>>, counted_at: [Size?]) -> 
   var unplaced = List<Stint>()
   for at, play in plays {
     invariant are_spans_of(spans, plays, fives)
-    invariant every stint in unplaced { stint.from == stint.to }
+    invariant every stint in unplaced { stint.is_of_nobody() }
     invariant every scorer: Team {
       points_in(spans, scorer) + points_in(unplaced, scorer)
         == plays[..at].sum(it => it.points(scorer))
@@ -134,6 +166,7 @@ fn join(spans: [Stint]) -> List<Stint> {
     count_covering(result, period, tenth) == count_covering(spans, period, tenth)
   }
 
+  claim are_joined(result, spans, spans.size)
   claim every scorer: Team { points_in(result, scorer) == points_in(spans, scorer) }
   claim every team: Team, player: Player, scorer: Team {
     points_with(result, team, player, scorer) == points_with(spans, team, player, scorer)
@@ -141,6 +174,8 @@ fn join(spans: [Stint]) -> List<Stint> {
 
   var stints = List<Stint>()
   for at, span in spans {
+    invariant are_joined(stints, spans, at)
+    invariant every scorer: Team { points_in(stints, scorer) == points_in(spans[..at], scorer) }
     invariant if stints.last() is some(last) { at > 0 and leads_up_to(last, spans[at - 1]) }
     invariant every period: Int, tenth: Int {
       count_covering(stints, period, tenth) == count_covering(spans[..at], period, tenth)

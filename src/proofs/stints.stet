@@ -34,6 +34,24 @@ spec fn leads_up_to(stint: Stint, span: Stint) -> Bool {
     and (stint.period < span.period or (stint.period == span.period and stint.to == span.to))
 }
 
+spec fn is_part_of(span: Stint, stint: Stint) -> Bool {
+  span.period == stint.period
+    and stint.to <= span.to
+    and span.from <= stint.from
+    and span.fives == stint.fives
+}
+
+// Each of the first `done` spans that has any time is part of a stint, and each stint has a span.
+spec fn are_joined(stints: [Stint], spans: [Stint], done: Int) -> Bool {
+  done <= spans.size
+    and (every at in 0..done {
+      spans[at].from == spans[at].to or any stint in stints { is_part_of(spans[at], stint) }
+    })
+    and every stint in stints {
+      any at in 0..done { is_part_of(spans[at], stint) }
+    }
+}
+
 // The first `done` spans cover, once each, the tenths that the clock has run through by then.
 proof fn spans_cover_the_game(
   spans: [Stint],

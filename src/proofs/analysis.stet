@@ -1,0 +1,32 @@
+// The terms and lemmas behind the claims about a whole game.
+part of analysis
+
+spec fn is_between_periods(plays: [Play], at: Int) -> Bool {
+  at == 0 or at == plays.size or (0 < at < plays.size and plays[at - 1].period != plays[at].period)
+}
+
+proof fn next_chunk_is_a_period(plays: [Play], start: Int, chunks: [List<Play>]) {
+  require is_between_periods(plays, start), chunks.size > 0
+  require identical(chunks, plays[start..].chunks_by(play => play.period))
+
+  spec end = start + chunks[0].size
+  claim is_between_periods(plays, end) and identical(chunks[0], plays[start..end])
+  claim identical(chunks[1..], plays[end..].chunks_by(play => play.period))
+  claim every at in start..end {
+    period_start(plays, at) == start and period_end(plays, at) == end
+  }
+
+  prove every at in start..end { plays[at].period == plays[start].period }
+  prove every at in start..end {
+    period_start(plays, at) == start and period_end(plays, at) == end
+  } by {
+    run_is_a_period(plays, start, end, at)
+  }
+}
+
+proof fn run_is_a_period(plays: [Play], start: Int, end: Int, at: Int) {
+  require is_between_periods(plays, start), is_between_periods(plays, end), start <= at < end
+  require every other in start..end { plays[other].period == plays[start].period }
+  claim period_start(plays, at) == start
+  claim period_end(plays, at) == end
+}
