@@ -1,11 +1,12 @@
 // Turns a game into its stints, and lists what's wrong with its log.
 part proofs/analysis
 
-import ./court { Rotation }
+import ./court { Five, Rotation, is_shown }
 import ./findings { Finding, Problem }
 import ./free_throws
 import ./game {
-  Game, PerTeam, Play, Team, is_played, is_whole_game, period_end, period_start, time_before,
+  Game, PerTeam, Play, Player, Team, is_played, is_whole_game, period_end, period_start,
+  time_before,
 }
 import ./stints { Stint }
 
@@ -19,6 +20,37 @@ pub data Analysis {
 spec fn has_ten_at(stint: Stint, plays: [Play], at: Int) -> Bool {
   stint.fives.first.is_true_to(plays, :first, at)
     and stint.fives.second.is_true_to(plays, :second, at)
+}
+
+spec fn are_shown(plays: [Play], team: Team, group: [Player], at: Int) -> Bool {
+  0 <= at < plays.size and every player in group { is_shown(plays, team, player, at) }
+}
+
+// The points of `scorer`, in the first `done` plays, for which the log has all of this group on.
+// For a free throw, that's at its foul.
+pub spec fn points_in_log(
+  plays: [Play],
+  team: Team,
+  group: [Player],
+  scorer: Team,
+  done: Int,
+) -> Int {
+  require done <= plays.size
+
+  if done <= 0 { return 0 }
+  is_on =
+    free_throws.owner_of(plays, done - 1) is some(owner) and are_shown(plays, team, group, owner)
+  points_in_log(plays, team, group, scorer, done - 1)
+    + if is_on { plays[done - 1].points(scorer) } else { 0 }
+}
+
+// The time, up to the last of the first `done` plays, for which the log has all of this group on.
+pub spec fn time_in_log(plays: [Play], team: Team, group: [Player], done: Int) -> Int {
+  require done <= plays.size
+
+  if done <= 0 { return 0 }
+  time_in_log(plays, team, group, done - 1)
+    + if are_shown(plays, team, group, done - 1) { time_before(plays, done - 1) } else { 0 }
 }
 
 pub fn analyze(game: Game) -> Analysis {
@@ -42,6 +74,19 @@ pub fn analyze(game: Game) -> Analysis {
       or any at, play in game.plays { stint.reaches(play) and has_ten_at(stint, game.plays, at) }
   }
 
+  // The stints of any player or lineup hold just the time and the points that the log has them on
+  // for.
+  claim every team: Team, group: List<Player> {
+    stints.time_with(result.stints, team, group)
+      == time_in_log(game.plays, team, group, game.plays.size)
+  }
+
+  claim every team: Team, group: List<Player>, scorer: Team {
+    group.is_empty()
+      or stints.points_with(result.stints, team, group, scorer)
+        == points_in_log(game.plays, team, group, scorer, game.plays.size)
+  }
+
   // Each team's stints add up to its final score, and so to the final margin, or the report says
   // that its figures are in doubt.
   claim every team: Team {
@@ -61,6 +106,34 @@ pub fn analyze(game: Game) -> Analysis {
 
   fives = PerTeam { first: first.fives, second: second.fives }
   findings = first.findings + second.findings + credits.findings + wrong_finals
+  prove every team: Team, group: List<Player> {
+    stints.time_counted(game.plays, fives.of(team), group, game.plays.size)
+      == time_in_log(game.plays, team, group, game.plays.size)
+  } by {
+    time_is_the_logs(game.plays, fives.of(team), team, group, game.plays.size)
+  }
+
+  prove every team: Team, group: List<Player>, scorer: Team {
+    stints.points_counted(
+      game.plays,
+      fives.of(team),
+      credits.counted_at,
+      group,
+      scorer,
+      game.plays.size,
+    ) == points_in_log(game.plays, team, group, scorer, game.plays.size)
+  } by {
+    points_are_the_logs(
+      game.plays,
+      fives.of(team),
+      credits.counted_at,
+      team,
+      group,
+      scorer,
+      game.plays.size,
+    )
+  }
+
   Analysis {
     stints: stints.build(game.plays, fives, credits.counted_at),
     findings: findings.sorted_by(finding => finding.line),

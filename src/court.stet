@@ -12,6 +12,10 @@ pub type Five =
 
 pub fn Five.has(self, player: Player) -> Bool { self is :shown(players) and players.has(player) }
 
+pub spec fn Five.has_all(self, group: [Player]) -> Bool {
+  every player in group { @has(player) }
+}
+
 pub fn Five.is_complete(self) -> Bool { self is :shown(players) and players.size == team_size }
 
 // Those who are known, in the same order however they came on.

@@ -37,30 +37,44 @@ pub spec fn count_covering(stints: [Stint], period: Int, tenth: Int) -> Int {
   stints.count(stint => stint.period == period and stint.to <= tenth < stint.from)
 }
 
-// The points of `scorer` over the stints in which `team` had this player on.
-pub spec fn points_with(stints: [Stint], team: Team, player: Player, scorer: Team) -> Int {
-  stints.sum(stint => if stint.fives.of(team).has(player) { stint.score.of(scorer) } else { 0 })
+// The points of `scorer` over the stints in which `team` had all of this group on. A group may be
+// one player, or a lineup.
+pub spec fn points_with(stints: [Stint], team: Team, group: [Player], scorer: Team) -> Int {
+  stints.sum(stint => if stint.fives.of(team).has_all(group) { stint.score.of(scorer) } else { 0 })
+}
+
+pub spec fn time_with(stints: [Stint], team: Team, group: [Player]) -> Int {
+  stints.sum(stint => if stint.fives.of(team).has_all(group) { stint.from - stint.to } else { 0 })
 }
 
 pub spec fn points_in(stints: [Stint], scorer: Team) -> Int {
   stints.sum(stint => stint.score.of(scorer))
 }
 
-// The points of `scorer`, in the first `done` plays, that count where this player was on.
-spec fn points_counted(
+// The points of `scorer`, in the first `done` plays, that count where this group was on.
+pub spec fn points_counted(
   plays: [Play],
   fives: [Five],
   counted_at: [Size?],
-  player: Player,
+  group: [Player],
   scorer: Team,
   done: Int,
 ) -> Int {
   require done <= plays.size, counted_at.size == plays.size
 
   if done <= 0 { return 0 }
-  is_on = counted_at[done - 1] is some(owner) and owner < fives.size and fives[owner].has(player)
-  points_counted(plays, fives, counted_at, player, scorer, done - 1)
+  is_on = counted_at[done - 1] is some(owner) and owner < fives.size and fives[owner].has_all(group)
+  points_counted(plays, fives, counted_at, group, scorer, done - 1)
     + if is_on { plays[done - 1].points(scorer) } else { 0 }
+}
+
+// The time before each of the first `done` plays that this group was on for.
+pub spec fn time_counted(plays: [Play], fives: [Five], group: [Player], done: Int) -> Int {
+  require done <= plays.size, fives.size == plays.size
+
+  if done <= 0 { return 0 }
+  time_counted(plays, fives, group, done - 1)
+    + if fives[done - 1].has_all(group) { time_before(plays, done - 1) } else { 0 }
 }
 
 pub spec fn Stint.has_ten_of(self, fives: PerTeam<List<Five>>, at: Int) -> Bool {
@@ -93,10 +107,15 @@ pub fn build(plays: [Play], fives: PerTeam<List<Five>>, counted_at: [Size?]) -> 
     points_in(result, scorer) == plays.sum(play => play.points(scorer))
   }
 
-  // A player's stints hold just the points that count at a play that they were on for.
-  claim every team: Team, player: Player, scorer: Team {
-    points_with(result, team, player, scorer)
-      == points_counted(plays, fives.of(team), counted_at, player, scorer, plays.size)
+  // A group's stints hold just the points that count at a play that they were on for.
+  claim every team: Team, group: List<Player>, scorer: Team {
+    group.is_empty()
+      or points_with(result, team, group, scorer)
+        == points_counted(plays, fives.of(team), counted_at, group, scorer, plays.size)
+  }
+
+  claim every team: Team, group: List<Player> {
+    time_with(result, team, group) == time_counted(plays, fives.of(team), group, plays.size)
   }
 
   var spans = List.filled_by(plays.size, at => span_before(plays, fives, at))
@@ -109,10 +128,10 @@ pub fn build(plays: [Play], fives: PerTeam<List<Five>>, counted_at: [Size?]) -> 
         == plays[..at].sum(it => it.points(scorer))
     }
 
-    invariant every team: Team, player: Player, scorer: Team {
-      points_with(unplaced, team, player, scorer) == 0
-        and points_with(spans, team, player, scorer)
-          == points_counted(plays, fives.of(team), counted_at, player, scorer, at)
+    invariant every team: Team, group: List<Player>, scorer: Team {
+      (group.is_empty() or points_with(unplaced, team, group, scorer) == 0)
+        and points_with(spans, team, group, scorer)
+          == points_counted(plays, fives.of(team), counted_at, group, scorer, at)
     }
 
     if counted_at[at] is some(owner) {
@@ -129,6 +148,14 @@ pub fn build(plays: [Play], fives: PerTeam<List<Five>>, counted_at: [Size?]) -> 
   }
 
   prove every period: Int, tenth: Int { count_covering(unplaced, period, tenth) == 0 }
+
+  prove every team: Team, group: List<Player> {
+    time_with(spans, team, group) == time_counted(plays, fives.of(team), group, plays.size)
+  } by {
+    spans_keep_the_time(spans, plays, fives, team, group, plays.size)
+  }
+
+  prove every team: Team, group: List<Player> { time_with(unplaced, team, group) == 0 }
 
   (join(spans) + unplaced).sorted_by(stint => (stint.period, -stint.from, -stint.to))
 }
@@ -168,8 +195,12 @@ fn join(spans: [Stint]) -> List<Stint> {
 
   claim are_joined(result, spans, spans.size)
   claim every scorer: Team { points_in(result, scorer) == points_in(spans, scorer) }
-  claim every team: Team, player: Player, scorer: Team {
-    points_with(result, team, player, scorer) == points_with(spans, team, player, scorer)
+  claim every team: Team, group: List<Player>, scorer: Team {
+    points_with(result, team, group, scorer) == points_with(spans, team, group, scorer)
+  }
+
+  claim every team: Team, group: List<Player> {
+    time_with(result, team, group) == time_with(spans, team, group)
   }
 
   var stints = List<Stint>()
@@ -181,8 +212,12 @@ fn join(spans: [Stint]) -> List<Stint> {
       count_covering(stints, period, tenth) == count_covering(spans[..at], period, tenth)
     }
 
-    invariant every team: Team, player: Player, scorer: Team {
-      points_with(stints, team, player, scorer) == points_with(spans[..at], team, player, scorer)
+    invariant every team: Team, group: List<Player>, scorer: Team {
+      points_with(stints, team, group, scorer) == points_with(spans[..at], team, group, scorer)
+    }
+
+    invariant every team: Team, group: List<Player> {
+      time_with(stints, team, group) == time_with(spans[..at], team, group)
     }
 
     if span.length() == 0 and span.score == no_score { continue }
@@ -190,6 +225,10 @@ fn join(spans: [Stint]) -> List<Stint> {
     if edit stints.last() is some(last)
         and last.period == span.period
         and last.fives == span.fives {
+      prove every team: Team, group: List<Player> {
+        last.fives.of(team).has_all(group) == span.fives.of(team).has_all(group)
+      }
+
       last.to = span.to
       last.score = add_scores(last.score, span.score)
     } else {

@@ -40,8 +40,8 @@ data Gap { period: Int, five: Five }
 type Roster = Map<Player, Set<Int>>
 
 spec fn is_tally_of_player(tally: Tally, stints: [Stint], team: Team, player: Player) -> Bool {
-  tally.scored == points_with(stints, team, player, team)
-    and tally.allowed == points_with(stints, team, player, team.opponent())
+  tally.scored == points_with(stints, team, [player], team)
+    and tally.allowed == points_with(stints, team, [player], team.opponent())
 }
 
 pub fn add_up(game: Game, analysis: Analysis, team: Team) -> Totals {

@@ -30,3 +30,31 @@ proof fn run_is_a_period(plays: [Play], start: Int, end: Int, at: Int) {
   claim period_start(plays, at) == start
   claim period_end(plays, at) == end
 }
+
+proof fn time_is_the_logs(plays: [Play], fives: [Five], team: Team, group: [Player], done: Int) {
+  require fives.size == plays.size, done <= plays.size
+  require every at, five in fives { five.is_true_to(plays, team, at) }
+  claim stints.time_counted(plays, fives, group, done) == time_in_log(plays, team, group, done)
+
+  if done > 0 { time_is_the_logs(plays, fives, team, group, done - 1) }
+}
+
+proof fn points_are_the_logs(
+  plays: [Play],
+  fives: [Five],
+  counted_at: [Size?],
+  team: Team,
+  group: [Player],
+  scorer: Team,
+  done: Int,
+) {
+  require fives.size == plays.size, counted_at.size == plays.size, done <= plays.size
+  require every at, five in fives { five.is_true_to(plays, team, at) }
+  require every at, owner in counted_at { owner == free_throws.owner_of(plays, at) }
+  claim stints.points_counted(plays, fives, counted_at, group, scorer, done)
+    == points_in_log(plays, team, group, scorer, done)
+
+  if done > 0 {
+    points_are_the_logs(plays, fives, counted_at, team, group, scorer, done - 1)
+  }
+}

@@ -76,3 +76,19 @@ proof fn spans_cover_the_game(
     spans_cover_the_game(spans, plays, fives, period, tenth, done - 1)
   }
 }
+
+proof fn spans_keep_the_time(
+  spans: [Stint],
+  plays: [Play],
+  fives: PerTeam<List<Five>>,
+  team: Team,
+  group: [Player],
+  done: Int,
+) {
+  require are_spans_of(spans, plays, fives), 0 <= done <= plays.size
+  claim time_with(spans[..done], team, group) == time_counted(plays, fives.of(team), group, done)
+
+  if done > 0 {
+    spans_keep_the_time(spans, plays, fives, team, group, done - 1)
+  }
+}
