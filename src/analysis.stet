@@ -1,12 +1,12 @@
 // Turns a game into its stints, and lists what's wrong with its log.
 part proofs/analysis
 
-import ./court { Five, Rotation, is_shown }
-import ./findings { Finding, Problem }
-import ./free_throws
+import ./court { Five, Rotation, has_five, is_reported, is_shown }
+import ./findings { Finding, Problem, names_line }
+import ./free_throws { Stoppage, is_balanced, reports_stoppage }
 import ./game {
-  Game, PerTeam, Play, Player, Team, is_played, is_whole_game, period_end, period_start,
-  time_before,
+  Game, PerTeam, Play, Player, Team, is_played, is_whole_game, period_around, period_end,
+  period_start, time_before,
 }
 import ./stints { Stint }
 
@@ -51,6 +51,14 @@ pub spec fn time_in_log(plays: [Play], team: Team, group: [Player], done: Int) -
   if done <= 0 { return 0 }
   time_in_log(plays, team, group, done - 1)
     + if are_shown(plays, team, group, done - 1) { time_before(plays, done - 1) } else { 0 }
+}
+
+spec fn reaches_final_score(game: Game, team: Team) -> Bool {
+  game.final.of(team).points == game.plays.sum(play => play.points(team))
+}
+
+spec fn has_five_throughout(plays: [Play], team: Team) -> Bool {
+  every at in 0..plays.size { has_five(period_around(plays, at), team) }
 }
 
 pub fn analyze(game: Game) -> Analysis {
@@ -99,11 +107,45 @@ pub fn analyze(game: Game) -> Analysis {
     stints.points_in(result.stints, team) == game.plays.sum(play => play.points(team))
   }
 
+  // Each gap or contradiction is reported with its line, in order, and a sound log has no problems.
+  claim every team: Team {
+    every at in 0..game.plays.size {
+      is_reported(result.findings, period_around(game.plays, at), team)
+    }
+  }
+
+  claim every stoppage: Stoppage {
+    is_balanced(game.plays, stoppage)
+      or any finding in result.findings { reports_stoppage(finding, game.plays, stoppage) }
+  }
+
+  claim every team: Team {
+    reaches_final_score(game, team) or names_line(result.findings, team, game.final.of(team).line)
+  }
+
+  claim every at in 1..result.findings.size {
+    result.findings[at - 1].line <= result.findings[at].line
+  }
+
+  claim result.findings.is_empty()
+    == ((every team: Team {
+      has_five_throughout(game.plays, team) and reaches_final_score(game, team)
+    }) and every stoppage: Stoppage { is_balanced(game.plays, stoppage) })
+
+  // The points are in doubt exactly when the plays miss the final score, or a point has no foul.
+  claim result.are_points_certain == every team: Team {
+    reaches_final_score(game, team) and every at, play in game.plays {
+      play.points(team) == 0 or free_throws.owner_of(game.plays, at) is not none
+    }
+  }
+
   first = follow_game(game.plays, :first)
   second = follow_game(game.plays, :second)
   credits = free_throws.credit(game.plays)
   wrong_finals = check_final_score(game)
 
+  spec of_first = first.findings
+  spec of_second = second.findings
   fives = PerTeam { first: first.fives, second: second.fives }
   findings = first.findings + second.findings + credits.findings + wrong_finals
   prove every team: Team, group: List<Player> {
@@ -134,9 +176,13 @@ pub fn analyze(game: Game) -> Analysis {
     )
   }
 
+  in_order = findings.sorted_by(finding => finding.line)
+  proof periods_stay_reported(of_first, in_order, game.plays, :first, game.plays.size)
+  proof periods_stay_reported(of_second, in_order, game.plays, :second, game.plays.size)
+
   Analysis {
     stints: stints.build(game.plays, fives, credits.counted_at),
-    findings: findings.sorted_by(finding => finding.line),
+    findings: in_order,
     are_points_certain: wrong_finals.is_empty() and credits.cover_every_point(game.plays),
   }
 }
@@ -145,6 +191,8 @@ pub fn analyze(game: Game) -> Analysis {
 fn follow_game(plays: [Play], team: Team) -> Rotation {
   claim result.fives.size == plays.size
   claim every at, five in result.fives { five.is_true_to(plays, team, at) }
+  claim result.findings.is_empty() == has_five_throughout(plays, team)
+  claim every at in 0..plays.size { is_reported(result.findings, period_around(plays, at), team) }
 
   var whole = Rotation { fives: [], findings: [] }
   periods = plays.chunks_by(play => play.period)
@@ -152,19 +200,30 @@ fn follow_game(plays: [Play], team: Team) -> Rotation {
     invariant is_between_periods(plays, whole.fives.size)
     invariant identical(periods[nth..], plays[whole.fives.size..].chunks_by(play => play.period))
     invariant every at, five in whole.fives { five.is_true_to(plays, team, at) }
+    invariant whole.findings.is_empty()
+      == every at in 0..whole.fives.size { has_five(period_around(plays, at), team) }
+    invariant every at in 0..whole.fives.size {
+      is_reported(whole.findings, period_around(plays, at), team)
+    }
 
+    spec start = whole.fives.size
+    spec earlier = whole.findings
     proof next_chunk_is_a_period(plays, whole.fives.size, periods[nth..])
     rotation = court.follow(period, team)
     whole.fives += rotation.fives
     whole.findings += rotation.findings
+    prove identical(period_around(plays, start), period)
+    proof periods_stay_reported(earlier, whole.findings, plays, team, start)
+    proof stays_reported(rotation.findings, whole.findings, period, team)
   }
 
   whole
 }
 
 fn check_final_score(game: Game) -> List<Finding> {
-  claim result.is_empty() == every team: Team {
-    game.final.of(team).points == game.plays.sum(play => play.points(team))
+  claim result.is_empty() == every team: Team { reaches_final_score(game, team) }
+  claim every team: Team {
+    reaches_final_score(game, team) or names_line(result, team, game.final.of(team).line)
   }
 
   last = game.plays.last() else panic("a game has at least one period")

@@ -1,5 +1,5 @@
 // Works out which of a team's players were on the court at each play of a period.
-import ./findings { Finding, Opener }
+import ./findings { Finding, Opener, names_line }
 import ./game { Play, Player, Team, period_around, period_start }
 
 pub const team_size = 5
@@ -71,6 +71,29 @@ pub spec fn is_contradicted(period: [Play], team: Team) -> Bool {
   is_crowded(period, team) or any at in 0..period.size { not fits(period, team, at) }
 }
 
+// The log establishes five players throughout the period.
+pub spec fn has_five(period: [Play], team: Team) -> Bool {
+  opaque
+  not is_contradicted(period, team) and any five: Set<Player> {
+    five.size == 5 and every player in five { opens(period, team, player) }
+  }
+}
+
+spec fn is_first_clash(period: [Play], team: Team, at: Int) -> Bool {
+  0 <= at < period.size
+    and not fits(period, team, at)
+    and every earlier in 0..at { fits(period, team, earlier) }
+}
+
+// A period that lacks five has one of its lines named, and so does its first play that doesn't fit.
+pub spec fn is_reported(findings: [Finding], period: [Play], team: Team) -> Bool {
+  opaque
+  (has_five(period, team) or any play in period { names_line(findings, team, play.line) })
+    and every at, play in period {
+      if is_first_clash(period, team, at) { names_line(findings, team, play.line) }
+    }
+}
+
 // In a whole game's plays, the log establishes that the player is on as the one at `at` begins.
 pub spec fn is_shown(plays: [Play], team: Team, player: Player, at: Int) -> Bool {
   require 0 <= at < plays.size
@@ -104,6 +127,8 @@ pub fn follow(period: [Play], team: Team) -> Rotation {
 
   // No gap or contradiction goes unreported.
   claim result.findings.is_empty() == every five in result.fives { five.is_complete() }
+  claim result.findings.is_empty() == has_five(period, team)
+  claim is_reported(result.findings, period, team)
 
   openers = find_openers(period, team)
   opening = Set.of(names_of(openers))
@@ -133,6 +158,9 @@ pub fn follow(period: [Play], team: Team) -> Rotation {
 // Those who do something, or leave, before they're subbed in.
 fn find_openers(period: [Play], team: Team) -> List<Opener> {
   claim every player: Player { names_of(result).has(player) == opens(period, team, player) }
+  claim every opener in result {
+    any play in period { play.line == opener.line }
+  }
 
   var openers = List<Opener>(), named = Set<Player>()
   for at, play in period {
@@ -144,6 +172,10 @@ fn find_openers(period: [Play], team: Team) -> List<Opener> {
       named.has(player) == any earlier in 0..at {
         period[earlier].needs(team, player) or period[earlier].brings_in(team, player)
       }
+    }
+
+    invariant every opener in openers {
+      any earlier in period { earlier.line == opener.line }
     }
 
     if play.team != team { continue }
@@ -164,10 +196,20 @@ fn clashes(period: [Play], team: Team, opening: Set<Player>) -> List<Finding> {
   proved require every player: Player { opening.has(player) == opens(period, team, player) }
 
   claim result.is_empty() == every at in 0..period.size { fits(period, team, at) }
+  claim if result.first() is some(first) {
+    first.team == team
+      and any at, play in period { is_first_clash(period, team, at) and play.line == first.line }
+  }
 
   var on_court = copy opening, findings = List<Finding>()
   for at, play in period {
     invariant findings.is_empty() == every earlier in 0..at { fits(period, team, earlier) }
+    invariant if findings.first() is some(first) {
+      first.team == team and any earlier in 0..at {
+        is_first_clash(period, team, earlier) and period[earlier].line == first.line
+      }
+    }
+
     invariant if findings.is_empty() {
       every player: Player { on_court.has(player) == is_on(period, team, player, at) }
     }
@@ -253,6 +295,7 @@ pub proof fn nobody_is_guessed(period: [Play], team: Team, player: Player, truth
 proof fn crowd_is_among_openers(period: [Play], team: Team, opening: Set<Player>) {
   require every player: Player { opening.has(player) == opens(period, team, player) }
   claim is_crowded(period, team) == (opening.size > 5)
+  claim has_five(period, team) == (opening.size == 5 and not is_contradicted(period, team))
 
   prove every crowd: Set<Player> {
     if every player in crowd { opens(period, team, player) } { crowd.size <= opening.size }

@@ -19,6 +19,10 @@ pub fn Finding.at(play: Play, team: Team, take problem: Problem) -> Finding {
   Finding { line: play.line, period: play.period, team, problem }
 }
 
+pub spec fn names_line(findings: [Finding], team: Team, line: Int) -> Bool {
+  any finding in findings { finding.team == team and finding.line == line }
+}
+
 // Says what's wrong and what it costs the report, about the team that's called `team`.
 pub fn Finding.describe(self, team: Str) -> Text {
   disputed = "so none of its players in period {@period} is established"

@@ -58,3 +58,30 @@ proof fn points_are_the_logs(
     points_are_the_logs(plays, fives, counted_at, team, group, scorer, done - 1)
   }
 }
+
+proof fn stays_reported(findings: [Finding], more: [Finding], period: [Play], team: Team) {
+  require is_reported(findings, period, team)
+  require every finding in findings {
+    any kept in more { identical(kept, finding) }
+  }
+
+  claim is_reported(more, period, team)
+}
+
+proof fn periods_stay_reported(
+  findings: [Finding],
+  more: [Finding],
+  plays: [Play],
+  team: Team,
+  done: Int,
+) {
+  require done <= plays.size
+  require every at in 0..done { is_reported(findings, period_around(plays, at), team) }
+  require every finding in findings {
+    any kept in more { identical(kept, finding) }
+  }
+
+  claim every at in 0..done { is_reported(more, period_around(plays, at), team) } by {
+    stays_reported(findings, more, period_around(plays, at), team)
+  }
+}
