@@ -2,7 +2,7 @@
 import ./analysis { Analysis }
 import ./court { Five }
 import ./game { Game, Play, Player, Team }
-import ./stints { Stint, points_with }
+import ./stints { Stint, points_in, points_with, time_with }
 
 pub data Tally { time: Int = 0, scored: Int = 0, allowed: Int = 0 }
 
@@ -39,15 +39,28 @@ data Gap { period: Int, five: Five }
 // For each player, the periods in which the log names them.
 type Roster = Map<Player, Set<Int>>
 
-spec fn is_tally_of_player(tally: Tally, stints: [Stint], team: Team, player: Player) -> Bool {
-  tally.scored == points_with(stints, team, [player], team)
-    and tally.allowed == points_with(stints, team, [player], team.opponent())
+spec fn is_tally_of(tally: Tally, stints: [Stint], team: Team, group: [Player]) -> Bool {
+  tally.time == time_with(stints, team, group)
+    and tally.scored == points_with(stints, team, group, team)
+    and tally.allowed == points_with(stints, team, group, team.opponent())
+}
+
+spec fn names(play: Play, team: Team, player: Player) -> Bool {
+  play.needs(team, player) or play.brings_in(team, player)
 }
 
 pub fn add_up(game: Game, analysis: Analysis, team: Team) -> Totals {
-  // A player's points for and against are those of the stints that they're known to be in.
+  // A total's time and points are those of the stints that its players are all known to be in.
   claim every total in result.players {
-    total.players is [player] and is_tally_of_player(total.tally, analysis.stints, team, player)
+    total.players.size == 1 and is_tally_of(total.tally, analysis.stints, team, total.players)
+  }
+
+  // The players are those whom the log or a stint names, once each.
+  claim every player: Player {
+    result.players.count(total => total.players == [player]) == Int(
+      (any play in game.plays { names(play, team, player) })
+        or any stint in analysis.stints { stint.fives.of(team).has(player) }
+    )
   }
 
   roster = roster_of(game.plays, team)
@@ -55,7 +68,17 @@ pub fn add_up(game: Game, analysis: Analysis, team: Team) -> Totals {
   gaps = gap_stints.map(stint => Gap { period: stint.period, five: stint.fives.of(team) })
 
   var players = List<Total>()
-  for player, tally in tally_players(analysis.stints, team, roster.keys()) {
+  player_tallies = tally_players(analysis.stints, team, roster.keys())
+  for player, tally in player_tallies {
+    invariant every total in players {
+      total.players.size == 1 and is_tally_of(total.tally, analysis.stints, team, total.players)
+    }
+
+    invariant every anyone: Player {
+      players.count(total => total.players == [anyone])
+        == Int(player_tallies.has(anyone) and not _rest.has(anyone))
+    }
+
     is_certain = analysis.are_points_certain and not gaps.any(gap => gap.could_hide(player, roster))
     players.push(Total { players: [player], tally, is_certain })
   }
@@ -81,23 +104,40 @@ pub fn tally_all(stints: [Stint], team: Team) -> Tally {
 
 fn tally_players(stints: [Stint], team: Team, everyone: [Player]) -> Map<Player, Tally> {
   claim every player: Player {
-    is_tally_of_player(result.get(player) else Tally {}, stints, team, player)
+    is_tally_of(result.get(player) else Tally {}, stints, team, [player])
+  }
+
+  claim every player: Player {
+    result.has(player)
+      == (everyone.has(player) or any stint in stints { stint.fives.of(team).has(player) })
   }
 
   var tallies = Map.of(everyone, player => (player, Tally {}))
   for at, stint in stints {
     invariant every player: Player {
-      is_tally_of_player(tallies.get(player) else Tally {}, stints[..at], team, player)
+      is_tally_of(tallies.get(player) else Tally {}, stints[..at], team, [player])
+    }
+
+    invariant every player: Player {
+      tallies.has(player)
+        == (everyone.has(player)
+          or any earlier in 0..at { stints[earlier].fives.of(team).has(player) })
     }
 
     :shown(players) = stint.fives.of(team) else continue
+    spec before = tallies
     for player in players {
       invariant every anyone: Player {
-        is_tally_of_player(
+        tallies.has(anyone)
+          == (before.has(anyone) or (players.has(anyone) and not _rest.has(anyone)))
+      }
+
+      invariant every anyone: Player {
+        is_tally_of(
           tallies.get(anyone) else Tally {},
           stints[..if players.has(anyone) and not _rest.has(anyone) { at + 1 } else { at }],
           team,
-          anyone,
+          [anyone],
         )
       }
 
@@ -121,8 +161,16 @@ fn tally_lineups(stints: [Stint], team: Team) -> Map<List<Player>, Tally> {
 }
 
 fn roster_of(plays: [Play], team: Team) -> Roster {
+  claim every player: Player {
+    result.has(player) == any play in plays { names(play, team, player) }
+  }
+
   var roster = Map<Player, Set<Int>>()
-  for play in plays {
+  for at, play in plays {
+    invariant every player: Player {
+      roster.has(player) == any earlier in 0..at { names(plays[earlier], team, player) }
+    }
+
     if play.team != team { continue }
     if play.player is some(player) { roster.get_or_insert(player, Set()).add(play.period) }
     if play.action is :substitution(enters) { roster.get_or_insert(enters, Set()).add(play.period) }
