@@ -4,9 +4,11 @@ import ./game { Play, Player, Team, period_around, period_start }
 
 pub const team_size = 5
 
+type Known = Set<Player> where it.size <= team_size
+
 pub type Five =
   // These were on the court. If they're too few, the rest are never named in the period.
-  | shown(players: Set<Player>)
+  | shown(players: Known)
   // The log contradicts itself, so nobody is named. The line tells one such five from the next.
   | disputed(since_line: Int)
 
@@ -18,8 +20,22 @@ pub spec fn Five.has_all(self, group: [Player]) -> Bool {
 
 pub fn Five.is_complete(self) -> Bool { self is :shown(players) and players.size == team_size }
 
+// Five different players, in order of name.
+pub spec fn is_lineup(names: [Player]) -> Bool {
+  names.size == 5 and names.strictly_sorted((a, b) => a < b)
+}
+
+pub spec fn Five.has_names(self, names: [Player]) -> Bool {
+  names.strictly_sorted((a, b) => a < b)
+    and (names.size == 5) == @is_complete()
+    and names.size <= 5
+    and every player: Player { names.has(player) == @has(player) }
+}
+
 // Those who are known, in the same order however they came on.
 pub fn Five.names(self) -> List<Player> {
+  claim @has_names(result)
+
   match self {
     :shown(players) => players.keys().sorted()
     :disputed(_) => []
@@ -301,5 +317,27 @@ proof fn crowd_is_among_openers(period: [Play], team: Team, opening: Set<Player>
     if every player in crowd { opens(period, team, player) } { crowd.size <= opening.size }
   } by {
     pigeonhole(crowd.keys(), player => player, opening.keys())
+  }
+}
+
+// A five has all of a lineup only if it's that lineup.
+pub proof fn is_one_lineup(five: Five, names: [Player], lineup: [Player]) {
+  require five.has_names(names), is_lineup(lineup)
+  claim five.has_all(lineup) == (names == lineup)
+
+  if five.has_all(lineup) {
+    pigeonhole(lineup, player => player, names)
+    same_members_sorted(names, lineup, (a, b) => a < b)
+  }
+}
+
+pub proof fn a_gap_has_no_lineup(five: Five, lineup: [Player]) {
+  require not five.is_complete(), is_lineup(lineup)
+  claim not five.has_all(lineup)
+
+  prove if five.has_all(lineup) { five.has(lineup[0]) }
+
+  if five is :shown(players) and five.has_all(lineup) {
+    pigeonhole(lineup, player => player, players.keys())
   }
 }

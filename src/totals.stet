@@ -1,6 +1,6 @@
 // Adds up a team's stints for each of its players and lineups.
 import ./analysis { Analysis }
-import ./court { Five }
+import ./court { Five, is_lineup }
 import ./game { Game, Play, Player, Team }
 import ./stints { Stint, points_in, points_with, time_with }
 
@@ -39,6 +39,16 @@ data Gap { period: Int, five: Five }
 // For each player, the periods in which the log names them.
 type Roster = Map<Player, Set<Int>>
 
+spec fn Tally.margin(self) -> Int { @scored - @allowed }
+
+spec fn has_a_stint(lineup: [Player], stints: [Stint], team: Team) -> Bool {
+  is_lineup(lineup) and any stint in stints { stint.fives.of(team).has_all(lineup) }
+}
+
+spec fn margin_in(stints: [Stint], team: Team) -> Int {
+  points_in(stints, team) - points_in(stints, team.opponent())
+}
+
 spec fn is_tally_of(tally: Tally, stints: [Stint], team: Team, group: [Player]) -> Bool {
   tally.time == time_with(stints, team, group)
     and tally.scored == points_with(stints, team, group, team)
@@ -54,6 +64,20 @@ pub fn add_up(game: Game, analysis: Analysis, team: Team) -> Totals {
   claim every total in result.players {
     total.players.size == 1 and is_tally_of(total.tally, analysis.stints, team, total.players)
   }
+
+  claim every total in result.lineups {
+    is_lineup(total.players) and is_tally_of(total.tally, analysis.stints, team, total.players)
+  }
+
+  // The lineups are those that have a stint, once each.
+  claim every lineup: List<Player> {
+    result.lineups.count(total => total.players == lineup)
+      == Int(has_a_stint(lineup, analysis.stints, team))
+  }
+
+  // With the stints whose five isn't known, they share out all the points, and none twice.
+  claim result.lineups.sum(total => total.tally.margin()) + (result.unestablished?.margin() else 0)
+    == margin_in(analysis.stints, team)
 
   // The players are those whom the log or a stint names, once each.
   claim every player: Player {
@@ -84,7 +108,20 @@ pub fn add_up(game: Game, analysis: Analysis, team: Team) -> Totals {
   }
 
   var lineups = List<Total>()
-  for lineup, tally in tally_lineups(analysis.stints, team) {
+  lineup_tallies = tally_lineups(analysis.stints, team)
+  for lineup, tally in lineup_tallies {
+    invariant every total in lineups {
+      is_lineup(total.players) and is_tally_of(total.tally, analysis.stints, team, total.players)
+    }
+
+    invariant every other: List<Player> {
+      lineups.count(total => total.players == other)
+        == Int(lineup_tallies.has(other) and not _rest.has(other))
+    }
+
+    invariant lineups.sum(total => total.tally.margin())
+      == lineup_tallies.values()[..lineups.size].sum(it => it.margin())
+
     is_certain = analysis.are_points_certain and not gaps.any(gap => gap.could_be(lineup, roster))
     lineups.push(Total { players: lineup, tally, is_certain })
   }
@@ -97,6 +134,9 @@ pub fn add_up(game: Game, analysis: Analysis, team: Team) -> Totals {
 }
 
 pub fn tally_all(stints: [Stint], team: Team) -> Tally {
+  claim is_tally_of(result, stints, team, [])
+  claim result.margin() == margin_in(stints, team)
+
   var tally = Tally {}
   for stint in stints { tally.add(stint, team) }
   tally
@@ -148,12 +188,43 @@ fn tally_players(stints: [Stint], team: Team, everyone: [Player]) -> Map<Player,
   tallies
 }
 
+spec fn is_tallied(lineup: [Player], tally: Tally?, stints: [Stint], team: Team) -> Bool {
+  (tally is not none) == has_a_stint(lineup, stints, team)
+    and if is_lineup(lineup) { is_tally_of(tally else Tally {}, stints, team, lineup) }
+}
+
 fn tally_lineups(stints: [Stint], team: Team) -> Map<List<Player>, Tally> {
+  claim every lineup: List<Player> { is_tallied(lineup, result.get(lineup), stints, team) }
+  claim result.values().sum(tally => tally.margin())
+      + margin_in(stints.filter(stint => not stint.fives.of(team).is_complete()), team)
+    == margin_in(stints, team)
+
   var tallies = Map<List<Player>, Tally>()
-  for stint in stints {
+  for at, stint in stints {
+    invariant every lineup: List<Player> {
+      is_tallied(lineup, tallies.get(lineup), stints[..at], team)
+    }
+
+    invariant tallies.values().sum(tally => tally.margin())
+        + margin_in(stints[..at].filter(it => not it.fives.of(team).is_complete()), team)
+      == margin_in(stints[..at], team)
+
     five = stint.fives.of(team)
+    prove every lineup: List<Player> {
+      if is_lineup(lineup) and not five.is_complete() { not five.has_all(lineup) }
+    } by {
+      court.a_gap_has_no_lineup(five, lineup)
+    }
+
     if five.is_complete() {
-      tallies.get_or_insert(five.names(), Tally {}).add(stint, team)
+      players = five.names()
+      prove every lineup: List<Player> {
+        if is_lineup(lineup) { five.has_all(lineup) == (players == lineup) }
+      } by {
+        court.is_one_lineup(five, players, lineup)
+      }
+
+      tallies.get_or_insert(players, Tally {}).add(stint, team)
     }
   }
 
