@@ -308,6 +308,52 @@ pub proof fn nobody_is_guessed(period: [Play], team: Team, player: Player, truth
   if at > 0 { nobody_is_guessed(period, team, player, truth, at - 1) }
 }
 
+// Nobody is left out either. If a true log names the player anywhere in the period, then they were
+// off wherever it's taken to have them off. So they can't be one of a gap's unknown players.
+pub proof fn a_named_player_is_never_hidden(
+  period: [Play],
+  team: Team,
+  player: Player,
+  truth: [Bool],
+  at: Int,
+) {
+  require truth.size == period.size + 1, 0 <= at < period.size
+  require any play in period { play.needs(team, player) or play.brings_in(team, player) }
+  require every i, play in period {
+    if play.brings_in(team, player) { not truth[i] }
+  }
+
+  require every i, play in period { truth[i + 1] == is_on_after(play, team, player, truth[i]) }
+  claim if truth[at] { is_on(period, team, player, at) }
+
+  if at > 0 {
+    a_named_player_is_never_hidden(period, team, player, truth, at - 1)
+  } else if truth[0] {
+    stays_on_until_named(period, team, player, truth, period.size)
+  }
+}
+
+proof fn stays_on_until_named(
+  period: [Play],
+  team: Team,
+  player: Player,
+  truth: [Bool],
+  done: Int,
+) {
+  require truth.size == period.size + 1, 0 <= done <= period.size, truth[0]
+  require every i, play in period {
+    if play.brings_in(team, player) { not truth[i] }
+  }
+
+  require every i, play in period { truth[i + 1] == is_on_after(play, team, player, truth[i]) }
+  claim opens(period, team, player)
+    or (truth[done] and every i in 0..done {
+      not period[i].needs(team, player) and not period[i].brings_in(team, player)
+    })
+
+  if done > 0 { stays_on_until_named(period, team, player, truth, done - 1) }
+}
+
 proof fn crowd_is_among_openers(period: [Play], team: Team, opening: Set<Player>) {
   require every player: Player { opening.has(player) == opens(period, team, player) }
   claim is_crowded(period, team) == (opening.size > 5)

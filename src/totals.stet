@@ -1,4 +1,6 @@
 // Adds up a team's stints for each of its players and lineups.
+part proofs/totals
+
 import ./analysis { Analysis }
 import ./court { Five, is_lineup }
 import ./game { Game, Play, Player, Team }
@@ -59,15 +61,63 @@ spec fn names(play: Play, team: Team, player: Player) -> Bool {
   play.needs(team, player) or play.brings_in(team, player)
 }
 
-pub fn add_up(game: Game, analysis: Analysis, team: Team) -> Totals {
-  // A total's time and points are those of the stints that its players are all known to be in.
-  claim every total in result.players {
-    total.players.size == 1 and is_tally_of(total.tally, analysis.stints, team, total.players)
+spec fn is_named_in(plays: [Play], period: Int, team: Team, player: Player) -> Bool {
+  any play in plays { play.period == period and names(play, team, player) }
+}
+
+// Nothing rules out that the player is one of the five's unknown ones.
+spec fn may_hide(five: Five, period: Int, plays: [Play], team: Team, player: Player) -> Bool {
+  not five.is_complete() and (five is :disputed(_) or not is_named_in(plays, period, team, player))
+}
+
+// The five isn't known, and might be this lineup.
+spec fn may_be(five: Five, period: Int, plays: [Play], team: Team, lineup: [Player]) -> Bool {
+  opaque
+  not five.is_complete()
+    and (every player: Player {
+      if five.has(player) { lineup.has(player) }
+    })
+    and every player in lineup {
+      five.has(player) or may_hide(five, period, plays, team, player)
+    }
+}
+
+// It has the time and points of the stints that the player is known to be in. It's marked exactly
+// when the points are in doubt, or another stint may hide them.
+spec fn is_total_of_player(total: Total, game: Game, analysis: Analysis, team: Team) -> Bool {
+  opaque
+  [player] = total.players else return false
+  is_in_doubt = any stint in analysis.stints {
+    may_hide(stint.fives.of(team), stint.period, game.plays, team, player)
   }
 
-  claim every total in result.lineups {
-    is_lineup(total.players) and is_tally_of(total.tally, analysis.stints, team, total.players)
+  is_tally_of(total.tally, analysis.stints, team, [player])
+    and total.is_certain == (analysis.are_points_certain and not is_in_doubt)
+}
+
+// The same, for five players.
+spec fn is_total_of_lineup(total: Total, game: Game, analysis: Analysis, team: Team) -> Bool {
+  opaque
+  is_in_doubt = any stint in analysis.stints {
+    may_be(stint.fives.of(team), stint.period, game.plays, team, total.players)
   }
+
+  is_lineup(total.players)
+    and is_tally_of(total.tally, analysis.stints, team, total.players)
+    and total.is_certain == (analysis.are_points_certain and not is_in_doubt)
+}
+
+spec fn is_ranked(totals: [Total]) -> Bool {
+  every at in 1..totals.size {
+    (above, below) = (totals[at - 1].tally, totals[at].tally)
+    above.margin() > below.margin()
+      or (above.margin() == below.margin() and above.time >= below.time)
+  }
+}
+
+pub fn add_up(game: Game, analysis: Analysis, team: Team) -> Totals {
+  claim every total in result.players { is_total_of_player(total, game, analysis, team) }
+  claim every total in result.lineups { is_total_of_lineup(total, game, analysis, team) }
 
   // The lineups are those that have a stint, once each.
   claim every lineup: List<Player> {
@@ -87,33 +137,34 @@ pub fn add_up(game: Game, analysis: Analysis, team: Team) -> Totals {
     )
   }
 
+  claim is_ranked(result.players) and is_ranked(result.lineups)
+
   roster = roster_of(game.plays, team)
   gap_stints = analysis.stints.filter(stint => not stint.fives.of(team).is_complete())
   gaps = gap_stints.map(stint => Gap { period: stint.period, five: stint.fives.of(team) })
+  prove every gap in gaps { not gap.five.is_complete() }
 
   var players = List<Total>()
   player_tallies = tally_players(analysis.stints, team, roster.keys())
   for player, tally in player_tallies {
-    invariant every total in players {
-      total.players.size == 1 and is_tally_of(total.tally, analysis.stints, team, total.players)
-    }
-
+    invariant every total in players { is_total_of_player(total, game, analysis, team) }
     invariant every anyone: Player {
       players.count(total => total.players == [anyone])
         == Int(player_tallies.has(anyone) and not _rest.has(anyone))
     }
 
     is_certain = analysis.are_points_certain and not gaps.any(gap => gap.could_hide(player, roster))
+    prove is_certain
+      == (analysis.are_points_certain
+        and not any gap in gaps { may_hide(gap.five, gap.period, game.plays, team, player) })
+    proof gaps_hide_the_same_players(gaps, analysis.stints, game.plays, team, player)
     players.push(Total { players: [player], tally, is_certain })
   }
 
   var lineups = List<Total>()
   lineup_tallies = tally_lineups(analysis.stints, team)
   for lineup, tally in lineup_tallies {
-    invariant every total in lineups {
-      is_lineup(total.players) and is_tally_of(total.tally, analysis.stints, team, total.players)
-    }
-
+    invariant every total in lineups { is_total_of_lineup(total, game, analysis, team) }
     invariant every other: List<Player> {
       lineups.count(total => total.players == other)
         == Int(lineup_tallies.has(other) and not _rest.has(other))
@@ -123,6 +174,11 @@ pub fn add_up(game: Game, analysis: Analysis, team: Team) -> Totals {
       == lineup_tallies.values()[..lineups.size].sum(it => it.margin())
 
     is_certain = analysis.are_points_certain and not gaps.any(gap => gap.could_be(lineup, roster))
+    prove is_certain
+      == (analysis.are_points_certain
+        and not any gap in gaps { may_be(gap.five, gap.period, game.plays, team, lineup) })
+    proof gaps_hide_the_same_lineups(gaps, analysis.stints, game.plays, team, lineup)
+    prove is_total_of_lineup(Total { players: lineup, tally, is_certain }, game, analysis, team)
     lineups.push(Total { players: lineup, tally, is_certain })
   }
 
@@ -188,11 +244,6 @@ fn tally_players(stints: [Stint], team: Team, everyone: [Player]) -> Map<Player,
   tallies
 }
 
-spec fn is_tallied(lineup: [Player], tally: Tally?, stints: [Stint], team: Team) -> Bool {
-  (tally is not none) == has_a_stint(lineup, stints, team)
-    and if is_lineup(lineup) { is_tally_of(tally else Tally {}, stints, team, lineup) }
-}
-
 fn tally_lineups(stints: [Stint], team: Team) -> Map<List<Player>, Tally> {
   claim every lineup: List<Player> { is_tallied(lineup, result.get(lineup), stints, team) }
   claim result.values().sum(tally => tally.margin())
@@ -232,12 +283,14 @@ fn tally_lineups(stints: [Stint], team: Team) -> Map<List<Player>, Tally> {
 }
 
 fn roster_of(plays: [Play], team: Team) -> Roster {
+  claim is_roster_of(result, plays, team)
   claim every player: Player {
     result.has(player) == any play in plays { names(play, team, player) }
   }
 
   var roster = Map<Player, Set<Int>>()
   for at, play in plays {
+    invariant is_roster_of(roster, plays[..at], team)
     invariant every player: Player {
       roster.has(player) == any earlier in 0..at { names(plays[earlier], team, player) }
     }
@@ -253,14 +306,28 @@ fn roster_of(plays: [Play], team: Team) -> Roster {
 // Whether this player might be one of the unknown ones. Unless the period is disputed, we know all
 // through it where everyone that it names was.
 fn Gap.could_hide(self, player: Player, roster: Roster) -> Bool {
+  claim every plays: List<Play>, team: Team {
+    if is_roster_of(roster, plays, team) and not @five.is_complete() {
+      result == may_hide(@five, @period, plays, team, player)
+    }
+  }
+
   @five is :disputed(_) or not roster[player].has(@period)
 }
 
 fn Gap.could_be(self, lineup: [Player], roster: Roster) -> Bool {
+  claim every plays: List<Play>, team: Team {
+    if is_roster_of(roster, plays, team) and not @five.is_complete() {
+      result == may_be(@five, @period, plays, team, lineup)
+    }
+  }
+
   if @five is :shown(known) and not known.all(player => lineup.has(player)) { return false }
   lineup.all(player => @five.has(player) or @could_hide(player, roster))
 }
 
 fn ranked(totals: [Total]) -> List<Total> {
+  claim is_ranked(result) and is_permutation(result, totals)
+
   totals.sorted_by(total => (-total.tally.plus_minus(), -total.tally.time, total.players[..]))
 }
