@@ -19,6 +19,13 @@ fn report_error(exit_code: u8, message: Str) -> u8 {
 }
 
 fn main() -> u8 {
+  // Once a log is read, the exit code says whether the report was written and whether it has
+  // problems.
+  claim every analyze(_) returned found {
+    result
+      == if not (io.with_stdout returned _) { 3 } else if found.findings.is_empty() { 0 } else { 1 }
+  }
+
   options = cli.read<Options>("plusminus") catch e { return cli.report(e) }
   bytes = io.reader_or_stdin(options.log.path()).read_all() catch e {
     return report_error(2, "{e}")

@@ -1,14 +1,18 @@
 // Adds up a team's stints for each of its players and lineups.
 part proofs/totals
 
-import ./analysis { Analysis }
+import ./analysis { Analysis, analyze, points_in_log, time_in_log }
 import ./court { Five, is_lineup }
-import ./game { Game, Play, Player, Team }
+import ./game { Game, Play, Player, Team, is_whole_game }
 import ./stints { Stint, points_in, points_with, time_with }
 
 pub data Tally { time: Int = 0, scored: Int = 0, allowed: Int = 0 }
 
-pub fn Tally.plus_minus(self) -> Int { @scored - @allowed }
+pub fn Tally.plus_minus(self) -> Int {
+  claim result == @margin()
+
+  @scored - @allowed
+}
 
 pub fn Tally.of(stint: Stint, team: Team) -> Tally {
   Tally {
@@ -186,6 +190,21 @@ pub fn add_up(game: Game, analysis: Analysis, team: Team) -> Totals {
     players: ranked(players),
     lineups: ranked(lineups),
     unestablished: if gap_stints.is_empty() { none } else { tally_all(gap_stints, team) },
+  }
+}
+
+// From the plays to the totals: each has the time and the points that the log has its players on
+// for.
+pub proof fn totals_are_the_logs(game: Game, team: Team) {
+  require is_whole_game(game.plays)
+  claim if analyze(game) returns found and add_up(game, found, team) returns totals {
+    every total in totals.players + totals.lineups {
+      total.tally.time == time_in_log(game.plays, team, total.players, game.plays.size)
+        and total.tally.scored
+          == points_in_log(game.plays, team, total.players, team, game.plays.size)
+        and total.tally.allowed
+          == points_in_log(game.plays, team, total.players, team.opponent(), game.plays.size)
+    }
   }
 }
 
