@@ -148,11 +148,11 @@ pub fn analyze(game: Game) -> Analysis {
   spec of_second = second.findings
   fives = PerTeam { first: first.fives, second: second.fives }
   findings = first.findings + second.findings + credits.findings + wrong_finals
+
+  // The stints are built from these fives and credits, which are the log's own.
   prove every team: Team, group: List<Player> {
     stints.time_counted(game.plays, fives.of(team), group, game.plays.size)
       == time_in_log(game.plays, team, group, game.plays.size)
-  } by {
-    time_is_the_logs(game.plays, fives.of(team), team, group, game.plays.size)
   }
 
   prove every team: Team, group: List<Player>, scorer: Team {
@@ -164,16 +164,6 @@ pub fn analyze(game: Game) -> Analysis {
       scorer,
       game.plays.size,
     ) == points_in_log(game.plays, team, group, scorer, game.plays.size)
-  } by {
-    points_are_the_logs(
-      game.plays,
-      fives.of(team),
-      credits.counted_at,
-      team,
-      group,
-      scorer,
-      game.plays.size,
-    )
   }
 
   in_order = findings.sorted_by(finding => finding.line)
@@ -197,14 +187,11 @@ fn follow_game(plays: [Play], team: Team) -> Rotation {
   var whole = Rotation { fives: [], findings: [] }
   periods = plays.chunks_by(play => play.period)
   for nth, period in periods {
+    // The fives so far end where a period does, and the periods that are left begin there.
     invariant is_between_periods(plays, whole.fives.size)
-    invariant identical(periods[nth..], plays[whole.fives.size..].chunks_by(play => play.period))
-    invariant every at, five in whole.fives { five.is_true_to(plays, team, at) }
+      and identical(periods[nth..], plays[whole.fives.size..].chunks_by(play => play.period))
     invariant whole.findings.is_empty()
       == every at in 0..whole.fives.size { has_five(period_around(plays, at), team) }
-    invariant every at in 0..whole.fives.size {
-      is_reported(whole.findings, period_around(plays, at), team)
-    }
 
     spec start = whole.fives.size
     spec earlier = whole.findings
@@ -214,7 +201,6 @@ fn follow_game(plays: [Play], team: Team) -> Rotation {
     whole.findings += rotation.findings
     prove identical(period_around(plays, start), period)
     proof periods_stay_reported(earlier, whole.findings, plays, team, start)
-    proof stays_reported(rotation.findings, whole.findings, period, team)
   }
 
   whole

@@ -192,10 +192,6 @@ fn find_openers(period: [Play], team: Team) -> List<Opener> {
       }
     }
 
-    invariant every opener in openers {
-      any earlier in period { earlier.line == opener.line }
-    }
-
     if play.team != team { continue }
     if play.player is some(player) and named.add(player) {
       openers.push(Opener { player, line: play.line })

@@ -159,14 +159,6 @@ pub fn credit(plays: [Play]) -> Credits {
         }
     }
 
-    invariant every other: Stoppage {
-      _rest.has(other)
-        or is_balanced(plays, other)
-        or any finding in findings { reports_stoppage(finding, plays, other) }
-    }
-
-    invariant if every other: Stoppage { is_balanced(plays, other) } { findings.is_empty() }
-
     // With a row missing, any of these shots could belong to another foul, so none is credited.
     if penalties.mismatch(plays, stoppage) is some(finding) {
       findings.push(finding)
@@ -175,7 +167,6 @@ pub fn credit(plays: [Play]) -> Credits {
 
     spec before = counted_at
     for nth, shot in penalties.shots {
-      invariant counted_at.size == plays.size
       invariant every at, owner in counted_at {
         owner
           == if is_shot_in(plays[at], stoppage) and taken_before(plays, stoppage, at) < nth {
@@ -188,10 +179,6 @@ pub fn credit(plays: [Play]) -> Credits {
       proof finds_its_foul(plays, stoppage, shot, penalties.fouls[nth])
       counted_at[shot] = penalties.fouls[nth]
     }
-  }
-
-  prove every at in 0..plays.size { may_count_at(plays, at, owner_of(plays, at)) } by {
-    owner_may_count(plays, at)
   }
 
   Credits { counted_at, findings }

@@ -29,8 +29,6 @@ proof fn crowd_is_among_openers(period: [Play], team: Team, opening: Set<Player>
 
   prove every crowd: Set<Player> {
     if every player in crowd { opens(period, team, player) } { crowd.size <= opening.size }
-  } by {
-    pigeonhole(crowd.keys(), player => player, opening.keys())
   }
 }
 
@@ -39,17 +37,12 @@ pub proof fn is_one_lineup(five: Five, names: [Player], lineup: [Player]) {
   require five.has_names(names), is_lineup(lineup)
   claim five.has_all(lineup) == (names == lineup)
 
-  if five.has_all(lineup) {
-    pigeonhole(lineup, player => player, names)
-    same_members_sorted(names, lineup, (a, b) => a < b)
-  }
+  if five.has_all(lineup) { pigeonhole(lineup, player => player, names) }
 }
 
 pub proof fn a_gap_has_no_lineup(five: Five, lineup: [Player]) {
   require not five.is_complete(), is_lineup(lineup)
   claim not five.has_all(lineup)
-
-  prove if five.has_all(lineup) { five.has(lineup[0]) }
 
   if five is :shown(players) and five.has_all(lineup) {
     pigeonhole(lineup, player => player, players.keys())

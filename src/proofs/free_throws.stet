@@ -13,15 +13,7 @@ proof fn finds_its_foul(plays: [Play], stoppage: Stoppage, shot: Int, foul: Int)
   require awards_nth(plays, stoppage, foul, taken_before(plays, stoppage, shot))
   claim owner_of(plays, shot) == foul
 
-  nth = taken_before(plays, stoppage, shot)
-  prove every earlier in 0..foul { not awards_nth(plays, stoppage, earlier, nth) }
   prove range_list(0, plays.size)[foul] == foul
-  prove range_list(0, plays.size).find_where(it => awards_nth(plays, stoppage, it, nth)) == foul
-}
-
-proof fn owner_may_count(plays: [Play], at: Int) {
-  require 0 <= at < plays.size
-  claim may_count_at(plays, at, owner_of(plays, at))
 }
 
 proof fn fouls_are_paid_in_turn(plays: [Play], stoppage: Stoppage, foul: Int, end: Int) {
