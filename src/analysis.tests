@@ -66,6 +66,16 @@ test "a free throw with no foul counts toward the margin, but for nobody" {
   ]
 }
 
+test "a free throw with no foul is listed after the stint that it's shot in" {
+  expect stints_of(["1,5:00,B,free_throw,p,made"])
+    == ["1 12:00-0:00 abcde pqrst 0-0", "1 5:00-5:00 disputed disputed 0-1"]
+}
+
+test "a disputed team's stint isn't broken by an opponent who goes off and straight back on" {
+  expect stints_of(["1,9:00,A,steal,f,", "1,5:00,B,sub,p,u", "1,5:00,B,sub,u,p"])
+    == ["1 12:00-0:00 disputed pqrst 0-0"]
+}
+
 test "the plays have to reach the final score, and not just its margin" {
   rows = usual_ten(1) + ["1,5:00,A,made,a,2"]
   expect analyze(game_of(rows, (2, 0))).findings == []

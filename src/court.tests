@@ -50,6 +50,17 @@ test "a player who acts or leaves from the bench is reported once" {
   expect found.problems() == [(10, :not_on_court("a"))]
 }
 
+test "with seven openers, the line of the sixth is named" {
+  expect rotation(on(1, "A", "abcdefg")).problems() is [(9, :too_many_openers(_))]
+}
+
+test "each missing substitution is reported, but not each play that follows from it" {
+  changes: List<Text> = ["1,5:00,A,sub,a,f", "1,5:00,A,sub,b,g"]
+  plays: List<Text> = ["1,4:00,A,steal,a,", "1,3:00,A,block,a,", "1,2:00,A,block,b,"]
+  expect rotation(on(1, "A", "abcde") + changes + plays).problems()
+    == [(11, :not_on_court("a")), (13, :not_on_court("b"))]
+}
+
 test "a player can't come in while on the court" {
   found = rotation(on(1, "A", "abcde") + ["1,5:00,A,sub,{each("a", "b")},b"])
   expect found.changes() == ["disputed"]

@@ -31,6 +31,14 @@ test "a spreadsheet's export is read, with its columns in any order" {
   expect game.plays[1].line == 4 and game.plays[1].player == "Lee, J."
 }
 
+test "a cell with only a no-break space names nobody" {
+  expect read(opening + "1,9:00,A,rebound,\u{a0},\n" + finals).plays[1].player is none
+}
+
+test "the teams are in the order that the plays first name them, even in a timeout" {
+  expect read(opening + "1,9:00,B,timeout,,\n1,8:00,A,on,Ann,\n" + finals).names.first == "B"
+}
+
 test "a name keeps its first spelling within its team" {
   game = read(opening + "1,9:00,A,on,Éva,\n1,9:00,a,on, éVA ,\n1,9:00,B,on,ÉVA,\n" + finals)
   expect game.plays.filter_map(play => play.player) == ["Éva", "Éva", "ÉVA"]
@@ -117,6 +125,8 @@ test "a log with the wrong shape is refused" {
     == "2: the log has to begin with a 'start' row"
   expect refusal(opening + "1,0:00,A,final,,0\n")
     == "3: the log ends without a final score for each team"
+  expect refusal(opening + "\n\n1,0:00,A,final,,0\n")
+    == "5: the log ends without a final score for each team"
   expect refusal(opening + finals + "1,0:00,C,final,,0")
     == "5: 'C' would be a third team, after A and B"
   expect refusal(opening + finals + "1,0:00,B,final,,0") == "5: B already has a final score"

@@ -4,6 +4,8 @@ import ./logs { squeezed }
 
 const example: Str = embed "../examples/game.csv"
 const example_report: Str = embed "../examples/game.txt"
+const flawed: Str = embed "../examples/flawed.csv"
+const flawed_report: Str = embed "../examples/flawed.txt"
 
 fn with_tool(scene: fn()) {
   scenarios.run(main, autostart: false, files: [("game.csv", example)], scene)
@@ -13,6 +15,12 @@ test "the example's report, from a file or from standard input" with scenarios {
   with_tool(() => {
     expect run_command("game.csv") == CommandResult { stdout: example_report }
     expect run_command("-", input: example) == CommandResult { stdout: example_report }
+  })
+}
+
+test "the whole report of a log that has gaps and contradictions" with scenarios {
+  with_tool(() => {
+    expect run_command("-", input: flawed) == CommandResult { exit_code: 1, stdout: flawed_report }
   })
 }
 

@@ -129,7 +129,19 @@ pub fn add_up(game: Game, analysis: Analysis, team: Team) -> Totals {
       == Int(has_a_stint(lineup, analysis.stints, team))
   }
 
-  // With the stints whose five isn't known, they share out all the points, and none twice.
+  // The stints whose five isn't known are totaled apart, and with those the lineups make the
+  // margin.
+  claim (result.unestablished is none)
+    == every stint in analysis.stints { stint.fives.of(team).is_complete() }
+  claim if result.unestablished is some(tally) {
+    is_tally_of(
+      tally,
+      analysis.stints.filter(stint => not stint.fives.of(team).is_complete()),
+      team,
+      [],
+    )
+  }
+
   claim result.lineups.sum(total => total.tally.margin()) + (result.unestablished?.margin() else 0)
     == margin_in(analysis.stints, team)
 

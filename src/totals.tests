@@ -53,6 +53,7 @@ test "someone who only comes in is known to be on the bench until then, and not 
   totals = totals_of(second, (0, 0))
   expect brief(totals.players) == "b 0, c 0, d 0, a 0, e 0"
   expect brief(totals.lineups) == "abcde 0"
+  expect totals.unestablished == Tally { time: 7200 }
 }
 
 test "ties are listed by most time, and then by name" {
