@@ -76,9 +76,10 @@ pub fn analyze(game: Game) -> Analysis {
     }
   }
 
-  // Nor does a stint with no time name a ten that wasn't on at one of its plays.
+  // Nor does a stint with no time name a ten that wasn't on at one of its plays. It only names
+  // nobody for a point that has no foul.
   claim every stint in result.stints {
-    stint.is_of_nobody()
+    (stint.is_of_nobody() and not result.are_points_certain)
       or any at, play in game.plays { stint.reaches(play) and has_ten_at(stint, game.plays, at) }
   }
 

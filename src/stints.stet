@@ -81,6 +81,12 @@ pub spec fn Stint.has_ten_of(self, fives: PerTeam<List<Five>>, at: Int) -> Bool 
   fives.first.get(at) == @fives.first and fives.second.get(at) == @fives.second
 }
 
+pub spec fn has_unplaced_point(plays: [Play], counted_at: [Size?]) -> Bool {
+  any at, owner in counted_at {
+    owner is none and at < plays.size and plays[at].score() != no_score
+  }
+}
+
 // `fives` and `counted_at` have an item for each play.
 pub fn build(plays: [Play], fives: PerTeam<List<Five>>, counted_at: [Size?]) -> List<Stint> {
   require fives.first.size == plays.size, fives.second.size == plays.size
@@ -98,7 +104,7 @@ pub fn build(plays: [Play], fives: PerTeam<List<Five>>, counted_at: [Size?]) -> 
   }
 
   claim every stint in result {
-    stint.is_of_nobody()
+    (stint.is_of_nobody() and has_unplaced_point(plays, counted_at))
       or any at, play in plays { stint.reaches(play) and stint.has_ten_of(fives, at) }
   }
 
@@ -123,6 +129,7 @@ pub fn build(plays: [Play], fives: PerTeam<List<Five>>, counted_at: [Size?]) -> 
   for at, play in plays {
     invariant are_spans_of(spans, plays, fives)
     invariant every stint in unplaced { stint.is_of_nobody() }
+    invariant unplaced.is_empty() or has_unplaced_point(plays, counted_at)
     invariant every scorer: Team {
       points_in(spans, scorer) + points_in(unplaced, scorer)
         == plays[..at].sum(it => it.points(scorer))
