@@ -68,6 +68,7 @@ order of the fouls. Technical free throws are matched separately, so they can go
 
 The report begins with each problem and its line, and `?` marks whatever it leaves in doubt. A marked
 total counts only the stints that the player or lineup is known to be in.
+[examples/flawed.txt](examples/flawed.txt) is the report of [such a log](examples/flawed.csv).
 
 | The log | What the report does |
 |-|-|
@@ -81,21 +82,48 @@ incoming player does nothing for the rest of the period.
 
 ## What's proved, and what's tested
 
-Proved, for any plays that have been read:
+The proofs begin with the plays that have been read, and end with the stints, totals and problems
+that the report is laid out from. They cover any run that finishes. Proved:
 
-- A team's stints add up to the points in its plays. That's its final score, and so gives the final
-  margin, or else a problem is listed and the points are flagged as uncertain.
-- Within a period that isn't disputed, the players named are exactly the openers as changed by the
-  substitutions, and nobody makes a play from the bench. If the log is true, they really were on.
-- A period is only disputed for a play that doesn't fit or for more than five openers, and a problem
-  is listed for a team's period exactly when it doesn't have five known players throughout.
-- A free throw never counts anywhere but at an earlier foul of its kind, by the other team, that
-  awarded free throws at the same game time. That it finds its foul, and the right one of several,
-  is only tested.
-- A player's points for and against are those of their stints, and their stints hold just the points
-  that count at plays they were on for.
+- **Time.** A log is only read if its clock runs down, period after period. Every tenth of a second
+  of the game is then in exactly one stint.
+- **Who was on.** A team's period is disputed exactly when it has more than five openers, a play from
+  the bench, or someone coming in who's already on. Otherwise, whenever the clock runs, its stint
+  names exactly the period's openers as changed by the substitutions. A stint with no time names
+  those who were on at a play at that time, or else nobody while the points are in doubt.
+- **No guesses.** If a period's log is true, those it's taken to put on really were on. Anyone else
+  who makes a play or comes in during that period really was off.
+- **Free throws.** A stoppage's free throws count at its fouls in order, and each foul gets as many
+  as it awarded. That's always an earlier foul of the same kind, by the other team, at the same game
+  time. They count for nobody exactly when they don't match the fouls.
+- **The margin.** A team's stints add up to the points in its plays. That's its final score, and so
+  gives the final margin, or else a problem is listed and every total is marked. Its lineups, with
+  the stints whose five isn't established, add up to the same margin.
+- **Totals.** Everyone whom the log shows on the court or coming in is listed once, and so is each
+  lineup that has a stint, by plus-minus and then by time. Each has just the time and the points that
+  the log has them on for, with free throws counted at their fouls.
+- **Marks.** A player's or lineup's total is marked exactly when the plays miss the final score, a
+  made free throw has no foul, or they could fill the gap in some stint. Anyone could fill a disputed
+  five. Any other gap could hold a player who makes no play and doesn't come in during its period,
+  or a lineup made of all the gap's known players and such others.
+- **Problems.** A line is named for each period in which a team lacks five known players, for the
+  first play in it that doesn't fit, for each stoppage whose free throws don't match, and for each
+  final score that the plays miss. They're in order of line, and a log with none of those faults has
+  no problems. Once a log is read, the exit code is 3 if the report can't be written, and otherwise
+  1 or 0 by whether there are problems.
 
-Only tested: reading the log, putting these steps together over a game's periods, playing time and
-where stints begin and end, lineup totals, which totals get a `?`, the lines that problems name, and
-the printed report. The tests compare with simulated games whose true lineups are known, and with a
-search through every possible opening five.
+Only tested:
+
+- Reading rows into plays: which events show a player on the court, the matching of names, line
+  numbers, and that a good log is accepted. The proofs also take a play's points as the code has them.
+- That stints are in order and aren't split without a change, and that each point is in the right one
+  of several stints with the same ten.
+- That the rule for marks leaves no total unmarked that could be different, and marks no other.
+- Which line of a period or a stoppage a problem names, the later plays that don't fit, and the
+  problems' words.
+- The order of totals that tie on both plus-minus and time.
+- The printed report, including the marks on its stints and on "(five not established)".
+- That no log crashes it. Indexes and sums that aren't proved safe are checked as it runs.
+
+The tests compare whole reports with simulated games whose true lineups are known, and compare the
+players named and the marks with a search through every possible opening five.
