@@ -18,6 +18,7 @@ pub data Analysis {
 }
 
 spec fn has_ten_at(stint: Stint, plays: [Play], at: Int) -> Bool {
+  opaque
   stint.fives.first.is_true_to(plays, :first, at)
     and stint.fives.second.is_true_to(plays, :second, at)
 }
@@ -165,6 +166,11 @@ pub fn analyze(game: Game) -> Analysis {
       scorer,
       game.plays.size,
     ) == points_in_log(game.plays, team, group, scorer, game.plays.size)
+  }
+
+  // This keeps the proofs about each stint's players short.
+  prove every stint: Stint, at: Int {
+    if stint.has_ten_of(fives, at) { has_ten_at(stint, game.plays, at) }
   }
 
   in_order = findings.sorted_by(finding => finding.line)

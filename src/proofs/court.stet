@@ -44,6 +44,7 @@ pub proof fn a_gap_has_no_lineup(five: Five, lineup: [Player]) {
   require not five.is_complete(), is_lineup(lineup)
   claim not five.has_all(lineup)
 
+  // Five different players can't all be among fewer than five.
   if five is :shown(players) and five.has_all(lineup) {
     pigeonhole(lineup, player => player, players.keys())
   }
