@@ -36,6 +36,11 @@ expect_text err 'no such file or folder'
 expect_exit 3 sh -c '"$PROGRAM" game.csv > /dev/full'
 expect_text err 'the output is incomplete'
 
+# The same goes for a pipe whose reader has gone. Descriptor 3 is the reader, which is closed again.
+mkfifo pipe
+expect_exit 3 sh -c '"$PROGRAM" game.csv 3<> pipe > pipe 3<&-'
+expect_text err 'the output is incomplete'
+
 expect_exit 2 "$PROGRAM"
 expect_text err LOG
 
