@@ -23,7 +23,13 @@ fn main() -> u8 {
   // problems.
   claim every analyze(_) returned found {
     result
-      == if not (io.with_stdout returned _) { 3 } else if found.findings.is_empty() { 0 } else { 1 }
+      == if not (io.write_stdout returned _) {
+        3
+      } else if found.findings.is_empty() {
+        0
+      } else {
+        1
+      }
   }
 
   options = cli.read<Options>("plusminus") catch e { return cli.report(e) }
@@ -34,7 +40,7 @@ fn main() -> u8 {
   game = log.read(bytes) catch e { return report_error(2, "line {e.line}: {e.reason}") }
 
   analysis = analyze(game)
-  io.with_stdout(add => add(report.text(game, analysis))) catch e {
+  io.write_stdout(report.text(game, analysis)) catch e {
     return report_error(3, "the output is incomplete: {e}")
   }
 
