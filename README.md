@@ -109,8 +109,10 @@ that the report is laid out from. They cover any run that finishes. Proved:
 - **Problems.** A line is named for each period in which a team lacks five known players, for the
   first play in it that doesn't fit, for each stoppage whose free throws don't match, and for each
   final score that the plays miss. They're in order of line, and a log with none of those faults has
-  no problems. Once a log is read, the exit code is 3 if the report can't be written, and otherwise
-  1 or 0 by whether there are problems.
+  no problems.
+- **Exit codes.** A log that's refused exits with 2, and no report is written. One that's read is
+  analyzed, and the report is laid out from that analysis. The exit code is then 3 if the report can't
+  be written, and otherwise 1 or 0 by whether there are problems.
 
 Only tested:
 

@@ -32,6 +32,18 @@ fn main() -> u8 {
       }
   }
 
+  // Every log that's read is analyzed, and that analysis is the one that's reported.
+  claim after log.read(_) returned logged { analyze(logged) called }
+  claim before report.text(logged, found) { analyze(logged) returned found }
+  claim before io.write_stdout(written) {
+    any report.text(_, _) returned text { written == text.bytes }
+  }
+
+  // A log that's refused never passes for one that was read.
+  claim log.read never called
+    or log.read returned _
+    or (result == 2 and io.write_stdout never called)
+
   options = cli.read<Options>("plusminus") catch e { return cli.report(e) }
   bytes = io.reader_or_stdin(options.log.path()).read_all() catch e {
     return report_error(2, "{e}")
