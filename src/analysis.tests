@@ -76,6 +76,20 @@ test "a disputed team's stint isn't broken by an opponent who goes off and strai
     == ["1 12:00-0:00 disputed pqrst 0-0"]
 }
 
+test "an ejected player who's never subbed out disputes the period" {
+  expect stints_of(["1,9:00,A,ejection,a,", "1,5:00,A,made,b,2"])
+    == ["1 12:00-0:00 disputed pqrst 2-0"]
+}
+
+test "an ejected player who's back in a later period disputes just that one" {
+  rows: List<Text> = ["1,9:00,A,ejection,a,", "1,9:00,A,sub,a,f", "2,12:00,,start,,"]
+  expect stints_of(rows + usual_ten(2)) == [
+    "1 12:00-9:00 abcde pqrst 0-0",
+    "1 9:00-0:00 bcdef pqrst 0-0",
+    "2 12:00-0:00 disputed pqrst 0-0",
+  ]
+}
+
 test "the plays have to reach the final score, and not just its margin" {
   rows = usual_ten(1) + ["1,5:00,A,made,a,2"]
   expect analyze(game_of(rows, (2, 0))).findings == []
