@@ -1,6 +1,7 @@
 // Works out which of a team's players were on the court at each play of a period.
 part proofs/court
 
+import ./ejections { is_ejected }
 import ./findings { Finding, Opener, names_line }
 import ./game { Play, Player, Team, period_around, period_start }
 
@@ -329,4 +330,11 @@ pub proof fn a_named_player_is_never_hidden(
   } else if truth[0] {
     stays_on_until_named(period, team, player, truth, period.size)
   }
+}
+
+// Once the clock has run on from an ejection, the player is never shown on the court again. So they
+// get no more time or points, in that period or any other.
+pub proof fn nobody_plays_on_after_an_ejection(plays: [Play], team: Team, player: Player, at: Int) {
+  require 0 <= at < plays.size, is_ejected(plays, team, player, plays[at].elapsed)
+  claim not is_shown(plays, team, player, at)
 }

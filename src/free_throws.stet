@@ -205,7 +205,7 @@ fn gather(plays: [Play]) -> Map<Stoppage, Penalties> {
         stoppage = Stoppage { elapsed: play.elapsed, shooting: team, kind }
         stoppages.get_or_insert(stoppage, Penalties {}).shots.push(at)
       }
-      :basket(_) | :substitution(_) | :other => {}
+      :basket(_) | :substitution(_) | :ejection(_) | :other => {}
     }
   }
 

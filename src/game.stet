@@ -47,7 +47,8 @@ pub type Action =
   | free_throw(kind: FoulKind, is_made: Bool)
   | foul(kind: FoulKind, free_throws: Awarded)
   | substitution(enters: Player)
-  | other  // It changes neither the score nor the players.
+  | ejection(ejected: Player)  // They may be on the court or on the bench.
+  | other                      // It changes neither the score nor the players.
 
 pub data Play {
   line: Int,
@@ -64,7 +65,7 @@ pub fn Play.points(self, team: Team) -> Int {
   match @action {
     :basket(points) => points
     :free_throw(_, is_made) => if is_made { 1 } else { 0 }
-    :foul(_, _) | :substitution(_) | :other => 0
+    :foul(_, _) | :substitution(_) | :ejection(_) | :other => 0
   }
 }
 
@@ -79,6 +80,10 @@ pub fn Play.brings_in(self, team: Team, player: Player) -> Bool {
 
 pub fn Play.takes_out(self, team: Team, player: Player) -> Bool {
   @action is :substitution(_) and @needs(team, player)
+}
+
+pub spec fn Play.ejects(self, team: Team, player: Player) -> Bool {
+  @team == team and @action is :ejection(ejected) and ejected == player
 }
 
 // The clock only runs down, and each period has reached 0:00 before the next one starts.

@@ -209,6 +209,7 @@ fn Draft.action(edit self, row: Row, team: Team) -> Action {
     :technical_free_throw => row.free_throw(:technical)
     :sub if row.detail.is_empty() => fail row.refusal("the detail of a sub is who comes in")
     :sub => :substitution(@player(row, team, row.detail))
+    :ejection if not row.player.is_empty() => :ejection(@player(row, team, row.player))
     :on | :jump | :missed | :assist | :block | :rebound | :steal | :turnover | :violation => :other
     :start | :timeout | :ejection | :final => :other
   }

@@ -89,6 +89,12 @@ test "what can happen on the bench doesn't put anyone on the court" {
   expect game.plays.all(play => play.player is none)
 }
 
+test "an ejection names who's ejected, unless it's blank for a coach" {
+  rows = "1,9:00,A,on,Ann,\n1,9:00,A,ejection,ANN,\n1,9:00,A,ejection,,\n"
+  plays = read(opening + rows + finals).plays
+  expect plays[2].action == :ejection("Ann") and plays[3].action == :other
+}
+
 test "a bad row is refused with its line and the reason" {
   (row, reason) = each(
     ("1,9:00,A,on", "a row has a different number of cells than the header"),
