@@ -12,7 +12,8 @@
 ## Rules that must always hold
 1. A team's stints add up to the game's final margin, or the report says that the log doesn't.
 2. A free throw counts for the players who were on the court at the foul.
-3. Nobody is shown on the court unless the log puts them there.
+3. Nobody is shown on the court unless the log puts them there, or once the clock has run on from
+   their ejection.
 4. Wherever the log can't establish five players, or contradicts itself, I'm told the line.
 5. A plus-minus is what was scored minus what was allowed while that player or lineup was on. If
    the log leaves it in doubt, it's marked.
@@ -28,7 +29,10 @@
   can have its free throws there.
 - If a stoppage's free throws don't match its fouls, none of that team's and that kind is credited.
 - A team always has five on. One that plays short is reported as having a gap, or can't be logged.
-- Fouling out and ejections aren't enforced, since leagues differ.
+- Fouling out isn't enforced, since leagues differ.
+- An ejected player who's on the court is reported at the first row that has them on once the clock
+  has run, which for an opener is the period's `start`. Only a period's first is reported, and only
+  if nothing else disputes it.
 - A clock that goes back, a period out of order or a missing final score makes a log unreadable. Only
   the first unreadable row is reported.
 - Players and lineups are listed by plus-minus, then by time, then by name.

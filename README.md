@@ -54,7 +54,8 @@ each runs to 0:00. Leave `player` blank for a team's own rebound or turnover, or
 | `free_throw` `technical_free_throw` | the shooter | `made` or `missed` |
 | `sub` | who **leaves** | who **comes in** |
 | `on` | someone you know to be on the court, from a list of starters or the video | |
-| `timeout` `ejection` | ignored | A timeout needs no team. If an ejected player was on, log the `sub` too. |
+| `ejection` | who's ejected, or blank for a coach | If they were on, log their `sub` too, at the same clock time. |
+| `timeout` | ignored | It needs no team. |
 | `final` | | The team's final points. The log ends with one for each team, at 0:00. |
 
 Changes between periods aren't logged. A period's opening five are those who do something, or leave,
@@ -73,7 +74,7 @@ total counts only the stints that the player or lineup is known to be in.
 | The log | What the report does |
 |-|-|
 | shows fewer than five openers | Names those it shows, with `?` for the rest. Marks the players and lineups that could fill the gap. An `on` row settles it. |
-| shows more than five openers, a play from the bench, or someone coming in who's already on | Shows that team as `? (disputed)` for the whole period, and marks all its totals. |
+| shows more than five openers, a play from the bench, someone coming in who's already on, or an ejected player on once the clock has run | Shows that team as `? (disputed)` for the whole period, and marks all its totals. |
 | has free throws that don't match their fouls | Puts each made one in a stint with no time and no players. If there's any such point, it marks every plus-minus. |
 | has plays that don't add up to the final score | Gives both numbers, and marks every plus-minus. |
 
@@ -88,9 +89,11 @@ that the report is laid out from. They cover any run that finishes. Proved:
 - **Time.** A log is only read if its clock runs down, period after period. Every tenth of a second
   of the game is then in exactly one stint.
 - **Who was on.** A team's period is disputed exactly when it has more than five openers, a play from
-  the bench, or someone coming in who's already on. Otherwise, whenever the clock runs, its stint
-  names exactly the period's openers as changed by the substitutions. A stint with no time names
-  those who were on at a play at that time, or else nobody while the points are in doubt.
+  the bench, someone coming in who's already on, or an ejected player on once the clock has run.
+  Otherwise, whenever the clock runs, its stint names exactly the period's openers as changed by the
+  substitutions. A stint with no time names those who were on at a play at that time, or else nobody
+  while the points are in doubt.
+- **Ejections.** Once the clock has run on from a player's ejection, they're never shown on again.
 - **No guesses.** If a period's log is true, those it's taken to put on really were on. Anyone else
   who makes a play or comes in during that period really was off.
 - **Free throws.** A stoppage's free throws count at its fouls in order, and each foul gets as many

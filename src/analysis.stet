@@ -2,6 +2,7 @@
 part proofs/analysis
 
 import ./court { Five, Rotation, has_five, is_reported, is_shown }
+import ./ejections { Ejections }
 import ./findings { Finding, Problem, names_line }
 import ./free_throws { Stoppage, is_balanced, reports_stoppage }
 import ./game {
@@ -59,7 +60,7 @@ spec fn reaches_final_score(game: Game, team: Team) -> Bool {
 }
 
 spec fn has_five_throughout(plays: [Play], team: Team) -> Bool {
-  every at in 0..plays.size { has_five(period_around(plays, at), team) }
+  every at in 0..plays.size { has_five(plays, period_around(plays, at), team) }
 }
 
 pub fn analyze(game: Game) -> Analysis {
@@ -112,7 +113,7 @@ pub fn analyze(game: Game) -> Analysis {
   // Each gap or contradiction is reported with its line, in order, and a sound log has no problems.
   claim every team: Team {
     every at in 0..game.plays.size {
-      is_reported(result.findings, period_around(game.plays, at), team)
+      is_reported(result.findings, game.plays, period_around(game.plays, at), team)
     }
   }
 
@@ -189,21 +190,24 @@ fn follow_game(plays: [Play], team: Team) -> Rotation {
   claim result.fives.size == plays.size
   claim every at, five in result.fives { five.is_true_to(plays, team, at) }
   claim result.findings.is_empty() == has_five_throughout(plays, team)
-  claim every at in 0..plays.size { is_reported(result.findings, period_around(plays, at), team) }
+  claim every at in 0..plays.size {
+    is_reported(result.findings, plays, period_around(plays, at), team)
+  }
 
   var whole = Rotation { fives: [], findings: [] }
+  ejections = Ejections.of(plays)
   periods = plays.chunks_by(play => play.period)
   for nth, period in periods {
     // The fives so far end where a period does, and the periods that are left begin there.
     invariant is_between_periods(plays, whole.fives.size)
       and identical(periods[nth..], plays[whole.fives.size..].chunks_by(play => play.period))
     invariant whole.findings.is_empty()
-      == every at in 0..whole.fives.size { has_five(period_around(plays, at), team) }
+      == every at in 0..whole.fives.size { has_five(plays, period_around(plays, at), team) }
 
     spec start = whole.fives.size
     spec earlier = whole.findings
     proof next_chunk_is_a_period(plays, whole.fives.size, periods[nth..])
-    rotation = court.follow(period, team)
+    rotation = court.follow(period, team, ejections)
     whole.fives += rotation.fives
     whole.findings += rotation.findings
     prove identical(period_around(plays, start), period)

@@ -1,7 +1,7 @@
 // Works out which of a team's players were on the court at each play of a period.
 part proofs/court
 
-import ./ejections { is_ejected }
+import ./ejections { Ejections, is_ejected }
 import ./findings { Finding, Opener, names_line }
 import ./game { Play, Player, Team, period_around, period_start }
 
@@ -85,15 +85,27 @@ spec fn is_crowded(period: [Play], team: Team) -> Bool {
   }
 }
 
-pub spec fn is_contradicted(period: [Play], team: Team) -> Bool {
+// Someone whom the game's plays have ejected is on the court at this play, or comes in at it.
+spec fn defies_ejection(plays: [Play], period: [Play], team: Team, at: Int) -> Bool {
+  require 0 <= at < period.size
+
+  any player: Player {
+    is_ejected(plays, team, player, period[at].elapsed)
+      and (is_on(period, team, player, at) or period[at].brings_in(team, player))
+  }
+}
+
+pub spec fn is_contradicted(plays: [Play], period: [Play], team: Team) -> Bool {
   opaque
-  is_crowded(period, team) or any at in 0..period.size { not fits(period, team, at) }
+  is_crowded(period, team) or any at in 0..period.size {
+    not fits(period, team, at) or defies_ejection(plays, period, team, at)
+  }
 }
 
 // The log establishes five players throughout the period.
-pub spec fn has_five(period: [Play], team: Team) -> Bool {
+pub spec fn has_five(plays: [Play], period: [Play], team: Team) -> Bool {
   opaque
-  not is_contradicted(period, team) and any five: Set<Player> {
+  not is_contradicted(plays, period, team) and any five: Set<Player> {
     five.size == 5 and every player in five { opens(period, team, player) }
   }
 }
@@ -105,9 +117,9 @@ spec fn is_first_clash(period: [Play], team: Team, at: Int) -> Bool {
 }
 
 // A period that lacks five has one of its lines named, and so does its first play that doesn't fit.
-pub spec fn is_reported(findings: [Finding], period: [Play], team: Team) -> Bool {
+pub spec fn is_reported(findings: [Finding], plays: [Play], period: [Play], team: Team) -> Bool {
   opaque
-  (has_five(period, team) or any play in period { names_line(findings, team, play.line) })
+  (has_five(plays, period, team) or any play in period { names_line(findings, team, play.line) })
     and every at, play in period {
       if is_first_clash(period, team, at) { names_line(findings, team, play.line) }
     }
@@ -118,17 +130,18 @@ pub spec fn is_shown(plays: [Play], team: Team, player: Player, at: Int) -> Bool
   require 0 <= at < plays.size
 
   period = period_around(plays, at)
-  not is_contradicted(period, team) and is_on(period, team, player, at - period_start(plays, at))
+  not is_contradicted(plays, period, team)
+    and is_on(period, team, player, at - period_start(plays, at))
 }
 
 // It names all those whom the log establishes at this play of the game, and nobody else.
 pub spec fn Five.is_true_to(self, plays: [Play], team: Team, at: Int) -> Bool {
   0 <= at < plays.size
-    and (self is :disputed(_)) == is_contradicted(period_around(plays, at), team)
+    and (self is :disputed(_)) == is_contradicted(plays, period_around(plays, at), team)
     and every player: Player { @has(player) == is_shown(plays, team, player, at) }
 }
 
-pub fn follow(period: [Play], team: Team) -> Rotation {
+pub fn follow(period: [Play], team: Team, ejections: Ejections) -> Rotation {
   require period.size > 0
   claim result.fives.size == period.size
 
@@ -141,17 +154,20 @@ pub fn follow(period: [Play], team: Team) -> Rotation {
   // Nobody is shown on the bench while making a play, or on the court while coming in.
   claim every at, five in result.fives { five is :disputed(_) or fits(period, team, at) }
 
-  // It's disputed throughout for a play that doesn't fit or a sixth opener, and otherwise nowhere.
-  claim every five in result.fives { (five is :disputed(_)) == is_contradicted(period, team) }
+  // It's disputed throughout for a play that doesn't fit, a sixth opener or an ejected player
+  // who's on, and otherwise nowhere.
+  claim every five in result.fives {
+    (five is :disputed(_)) == is_contradicted(ejections.plays, period, team)
+  }
 
   // No gap or contradiction goes unreported.
   claim result.findings.is_empty() == every five in result.fives { five.is_complete() }
-  claim result.findings.is_empty() == has_five(period, team)
-  claim is_reported(result.findings, period, team)
+  claim result.findings.is_empty() == has_five(ejections.plays, period, team)
+  claim is_reported(result.findings, ejections.plays, period, team)
 
   openers = find_openers(period, team)
   opening = Set.of(names_of(openers))
-  proof crowd_is_among_openers(period, team, opening)
+  proof crowd_is_among_openers(ejections.plays, period, team, opening)
   if opening.size > team_size {
     crowded = Finding {
       line: openers[team_size].line,
@@ -166,12 +182,17 @@ pub fn follow(period: [Play], team: Team) -> Rotation {
   contradictions = clashes(period, team, opening)
   if not contradictions.is_empty() { return disputed(period, team, contradictions) }
 
+  fives = replay(period, team, opening)
+  if find_ejected(period, team, fives, ejections) is some(finding) {
+    return disputed(period, team, [finding])
+  }
+
   var findings = List<Finding>()
   if opening.size < team_size {
     findings.push(Finding.at(period[0], team, :too_few_openers(openers)))
   }
 
-  Rotation { fives: replay(period, team, opening), findings }
+  Rotation { fives, findings }
 }
 
 // Those who do something, or leave, before they're subbed in.
@@ -278,6 +299,34 @@ fn substitute(edit on_court: Set<Player>, play: Play, team: Team) {
     on_court.swap_remove(play.player else panic("a substitution names who leaves"))
     on_court.add(enters)
   }
+}
+
+// The first play that has an ejected player on the court, or brings one in.
+fn find_ejected(period: [Play], team: Team, fives: [Five], ejections: Ejections) -> Finding? {
+  require fives.size == period.size
+  proved require every at, five in fives {
+    every player: Player { five.has(player) == is_on(period, team, player, at) }
+  }
+
+  claim (result is not none)
+    == any at in 0..period.size { defies_ejection(ejections.plays, period, team, at) }
+  claim if result is some(finding) {
+    finding.team == team and any play in period { play.line == finding.line }
+  }
+
+  for at, play in period {
+    invariant every earlier in 0..at { not defies_ejection(ejections.plays, period, team, earlier) }
+
+    var players = fives[at].names()
+    if play.team == team and play.action is :substitution(enters) { players.push(enters) }
+    for player in players {
+      if ejections.line_before(team, player, play.elapsed) is some(line) {
+        return Finding.at(play, team, :on_after_ejection(player, line))
+      }
+    }
+  }
+
+  none
 }
 
 // Nothing shows which of the clashing rows is wrong, so none of the period is trusted.

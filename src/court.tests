@@ -3,7 +3,10 @@ import ./findings { Problem }
 import ./logs { game_of, letters_of, on }
 import ./openings { possible_periods }
 
-fn rotation(rows: [Text]) -> Rotation { follow(game_of(rows).plays, :first) }
+fn rotation(rows: [Text]) -> Rotation {
+  plays = game_of(rows).plays
+  follow(plays, :first, Ejections.of(plays))
+}
 
 fn Rotation.changes(self) -> List<Text> {
   var changes = @fives.map(five => letters_of(five))
@@ -67,6 +70,20 @@ test "a player can't come in while on the court" {
   expect found.problems() == [(9, :already_on_court("b"))]
 }
 
+test "an ejected player is reported at the first play that has them on once the clock has run" {
+  ejected = on(1, "A", "abcde") + ["1,5:00,A,ejection,a,", "1,5:00,A,ejection,a,"]
+  expect rotation(ejected + ["1,5:00,A,foul,a,", "1,4:59.9,A,sub,a,f"]).problems()
+    == [(12, :on_after_ejection("a", 9))]
+  expect rotation(ejected + ["1,5:00,A,sub,a,f", "1,4:00,A,sub,b,a"]).problems()
+    == [(12, :on_after_ejection("a", 9))]
+}
+
+test "an ejection needs no substitution at the buzzer, from the bench or for a namesake" {
+  row = each("1,0:00,A,ejection,a,", "1,5:00,A,ejection,f,", "1,5:00,B,ejection,a,")
+  found = rotation(on(1, "A", "abcde") + [row])
+  expect found.changes() == ["abcde"] and found.findings == []
+}
+
 test "a player is named exactly when every opening five that fits has them on" (seed: u32) {
   var rng = random.new(seed), rows = List<Text>()
   for _ in 0..rng.below(12) {
@@ -78,7 +95,7 @@ test "a player is named exactly when every opening five that fits has them on" (
 
   plays = game_of(rows).plays
   possible = possible_periods(plays)
-  found = follow(plays, :first)
+  found = rotation(rows)
   expect found.findings.is_empty() == (possible.size == 1)
   for at, five in found.fives {
     if possible.is_empty() {

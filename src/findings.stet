@@ -11,6 +11,7 @@ pub type Problem =
   | too_many_openers(List<Opener>)
   | not_on_court(Player)
   | already_on_court(Player)
+  | on_after_ejection(player: Player, ejection_line: Int)
   | free_throw_not_awarded(FoulKind)
   | free_throw_not_taken(FoulKind)
   | wrong_final_score(stated: Int, from_plays: Int)
@@ -34,6 +35,8 @@ pub fn Finding.describe(self, team: Str) -> Text {
       "{openers.size} players act or leave without being subbed in, {disputed}: {list(openers)}"
     :not_on_court(player) => "{player} acts or leaves while on the bench, {disputed}"
     :already_on_court(player) => "{player} comes in while on the court, {disputed}"
+    :on_after_ejection(player, ejection_line) =>
+      "{player} is on the court after being ejected at line {ejection_line}, {disputed}"
     :free_throw_not_awarded(kind) =>
       "no earlier {kind.name} foul at this clock time awards this free throw, {uncredited(kind)}"
     :free_throw_not_taken(kind) =>

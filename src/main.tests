@@ -66,6 +66,14 @@ test "each problem is reported with its line, what it affects is marked, and it 
       ],
     ),
     (
+      "turnover,Flynn",
+      "ejection,Flynn",
+      [
+        "line 18: Owls: Flynn is on the court after being ejected at line 16, so none of its players "
+          + "in period 1 is established",
+      ],
+    ),
+    (
       "Hill,1",
       "Hill,",
       [

@@ -27,6 +27,7 @@ type Match {
   rows: List<Text> = ["period,clock,team,event,player,detail"],
   spells: List<Spell> = [],
   owed: List<(Int, Int)> = [],  // For each free throw to come, who shoots and its foul's spell.
+  squads: List<List<Text>> = [squad, squad],  // Those who haven't been ejected.
 }
 
 fn clock_text(tenths: Int) -> Text {
@@ -50,14 +51,28 @@ fn Match.anyone(edit self, team: Int) -> Text {
 
 fn Match.maybe_substitute(edit self) {
   while @rng.chance(0.3) {
-    team = @rng.below(2)
-    var ten = copy @now().ten
-    enters = squad.filter(name => not ten[team].has(name))[@rng.below(2)]
-    leaves = replace(edit ten[team][@rng.below(5)], enters)
-    ten[team].sort()
-    @write(team, "sub,{leaves},{enters}")
-    @spells.push(Spell { period: @now().period, from: @now().to, to: @now().to, ten })
+    (team, at) = (@rng.below(2), @rng.below(5))
+    @substitute(team, at)
   }
+}
+
+fn Match.substitute(edit self, team: Int, at: Int) {
+  var ten = copy @now().ten
+  bench = @squads[team].filter(name => not ten[team].has(name))
+  enters = bench[@rng.below(bench.size)]
+  leaves = replace(edit ten[team][at], enters)
+  ten[team].sort()
+  @write(team, "sub,{leaves},{enters}")
+  @spells.push(Spell { period: @now().period, from: @now().to, to: @now().to, ten })
+}
+
+// A team always keeps a substitute.
+fn Match.maybe_eject(edit self, team: Int) {
+  if @squads[team].size == 6 or not @rng.chance(0.2) { return }
+  chosen = @rng.below(@squads[team].size)
+  name = @squads[team].remove(chosen)
+  @write(team, "ejection,{name},")
+  if @now().ten[team].find(name) is some(at) { @substitute(team, at) }
 }
 
 fn Match.shoot(edit self, event: Str, team: Int, spell_of_foul: Int) {
@@ -72,7 +87,9 @@ fn Match.maybe_technical(edit self) {
   if not @rng.chance(0.2) { return }
   team = @rng.below(2)
   @write(team, "technical,{squad[@rng.below(7)]},1")
-  @shoot("technical_free_throw", 1 - team, @spells.size - 1)
+  spell_of_foul = @spells.size - 1
+  @maybe_eject(team)
+  @shoot("technical_free_throw", 1 - team, spell_of_foul)
 }
 
 fn Match.fouls(edit self) {
@@ -93,7 +110,7 @@ fn Match.shoot_what_is_owed(edit self) {
 
 fn Match.play_period(edit self, period: Int, is_fully_logged: Bool) {
   length = period_lengths[@rng.below(period_lengths.size)]
-  ten: Ten = [@rng.sample(squad, 5).sorted(), @rng.sample(squad, 5).sorted()]
+  ten: Ten = [@rng.sample(@squads[0], 5).sorted(), @rng.sample(@squads[1], 5).sorted()]
   @spells.push(Spell { period, from: length, to: length, ten })
   @write(0, "start,,")
   if is_fully_logged {

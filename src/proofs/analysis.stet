@@ -27,10 +27,10 @@ proof fn periods_stay_reported(
   done: Int,
 ) {
   require done <= plays.size
-  require every at in 0..done { is_reported(findings, period_around(plays, at), team) }
+  require every at in 0..done { is_reported(findings, plays, period_around(plays, at), team) }
   require every finding in findings {
     any kept in more { identical(kept, finding) }
   }
 
-  claim every at in 0..done { is_reported(more, period_around(plays, at), team) }
+  claim every at in 0..done { is_reported(more, plays, period_around(plays, at), team) }
 }

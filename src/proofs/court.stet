@@ -22,10 +22,11 @@ proof fn stays_on_until_named(
   if done > 0 { stays_on_until_named(period, team, player, truth, done - 1) }
 }
 
-proof fn crowd_is_among_openers(period: [Play], team: Team, opening: Set<Player>) {
+proof fn crowd_is_among_openers(plays: [Play], period: [Play], team: Team, opening: Set<Player>) {
   require every player: Player { opening.has(player) == opens(period, team, player) }
   claim is_crowded(period, team) == (opening.size > 5)
-  claim has_five(period, team) == (opening.size == 5 and not is_contradicted(period, team))
+  claim has_five(plays, period, team)
+    == (opening.size == 5 and not is_contradicted(plays, period, team))
 
   prove every crowd: Set<Player> {
     if every player in crowd { opens(period, team, player) } { crowd.size <= opening.size }
