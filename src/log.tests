@@ -35,6 +35,12 @@ test "a cell with only a no-break space names nobody" {
   expect read(opening + "1,9:00,A,rebound,\u{a0},\n" + finals).plays[1].player is none
 }
 
+test "a stand-in for nobody isn't taken for a player" {
+  expect refusal(opening + "1,9:00,A,rebound,TEAM,\n" + finals)
+    == "3: 'TEAM' isn't a name: leave an unknown player blank"
+  expect read(opening + "1,9:00,A,rebound,\u{200b},\n" + finals).plays[1].player is none
+}
+
 test "the teams are in the order that the plays first name them, even in a timeout" {
   expect read(opening + "1,9:00,B,timeout,,\n1,8:00,A,on,Ann,\n" + finals).names.first == "B"
 }
