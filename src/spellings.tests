@@ -1,0 +1,33 @@
+// However a log's cells are written, they mustn't make a fifth player out of four.
+import random
+import ./analysis { analyze }
+import ./log
+import ./logs { log_of, on }
+
+const unseen: List<Text> = ["\u{200b}", "\u{200e}", "\u{feff}", "\u{ad}", "\u{3164}", "\u{1}"]
+const spaces: List<Text> = [" ", "  ", "\t", "\u{a0}", "\u{3000}"]
+const signs: List<Text> = ["?", "？", "-", "—", ".", "*", "#", "(", ")", "\u{2800}"]
+const stand_ins: List<Text> = ["TEAM", "Team", "unknown", "None", "NULL", "n/a", "N/A", "NA"]
+
+fn one_of(edit rng: random.Rng, choices: [Text]) -> Text { choices[rng.below(choices.size)] }
+
+fn run_of(edit rng: random.Rng, choices: [Text]) -> Text {
+  var run = ""
+  while rng.chance(0.4) { run.add(one_of(edit rng, choices)) }
+  run
+}
+
+test "a cell that names nobody is refused at its line, or puts nobody on" (seed: u32) {
+  var rng = random.new(seed)
+  var cell = run_of(edit rng, unseen + spaces + signs)
+  if rng.chance(0.5) { cell.add(one_of(edit rng, stand_ins)) }
+  cell.add(run_of(edit rng, unseen + spaces + signs))
+
+  row = one_of(edit rng, ["rebound,{cell},", "on,{cell},", "sub,{cell},f", "sub,a,{cell}"])
+  game = log.read(log_of(on(1, "A", "abcd") + ["1,5:00,A,{row}"])) catch e {
+    expect e.line == 8
+    return
+  }
+
+  expect analyze(game).stints.map(stint => stint.fives.first.names().join("/")) == ["a/b/c/d"]
+}
