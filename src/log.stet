@@ -5,6 +5,7 @@ import ./clock
 import ./game {
   Action, FinalScore, FoulKind, Game, PerTeam, Play, Player, Team, is_in_order, is_whole_game,
 }
+import ./names
 
 // A log that doesn't follow the format. One that follows it may still contradict itself.
 pub data Unreadable { line: Int, reason: Text }
@@ -88,7 +89,8 @@ fn check_header(reader: csv.Reader) {
 }
 
 fn cell(reader: csv.Reader, column: Str) -> Str {
-  unicode.trim(reader.get(column) else panic("the header was checked"))
+  text = reader.get(column) else panic("the header was checked")
+  unicode.trim_where(text, c => c.is_space() or unicode.is_default_ignorable(c))
 }
 
 fn parse_row(reader: csv.Reader) -> Row {
@@ -249,9 +251,8 @@ fn Draft.team(edit self, row: Row) -> Team {
 
 // Returns the name as it was first spelled.
 fn Draft.player(edit self, row: Row, team: Team, name: Str) -> Player {
-  // The report uses "?" for a player it can't name, and counting it as one would hide a gap.
-  if name == "?" {
-    fail row.refusal("'?' isn't a name: leave an unknown player blank")
+  if not names.is_name(name) {
+    fail row.refusal("'{name}' isn't a name: leave an unknown player blank")
   }
 
   @spellings.get_or_insert((team, unicode.name_key(name)), name)
