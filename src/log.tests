@@ -50,6 +50,12 @@ test "a name keeps its first spelling within its team" {
   expect game.plays.filter_map(play => play.player) == ["Éva", "Éva", "ÉVA"]
 }
 
+test "one player isn't taken for two" {
+  (name, again) = each(("J Lee", "J\u{a0}Lee"), ("O'Neal", "O’Neal"), ("Işık", "IŞIK"))
+  game = read(opening + "1,9:00,A,on,{name},\n1,9:00,A,on,{again},\n" + finals)
+  expect game.plays[2].player == game.plays[1].player
+}
+
 // Each event of README.md's table that can only happen on the court.
 const court_events: List<(Text, Text, Action)> = [
   ("made", "2", :basket(2)),
