@@ -31,3 +31,41 @@ test "a cell that names nobody is refused at its line, or puts nobody on" (seed:
 
   expect analyze(game).stints.map(stint => stint.fives.first.names().join("/")) == ["a/b/c/d"]
 }
+
+// Each list has ways to type one part of a name.
+const letters: List<List<Text>> = [
+  ["k", "K", "ｋ"],
+  ["é", "É", "e\u{301}"],
+  ["ß", "SS"],
+  ["i", "I", "İ"],
+  ["ı", "I"],
+  ["σ", "ς", "Σ"],
+  ["7", "７"],
+]
+
+const joints: List<List<Text>> = [[""], spaces, ["'", "’", "‘", "ʼ"], ["-", "‑", "–"]]
+
+fn type_out(edit rng: random.Rng, parts: [List<Text>]) -> Text {
+  var typed = ""
+  for ways in parts {
+    typed.add(one_of(edit rng, ways))
+    typed.add(run_of(edit rng, unseen))
+  }
+
+  typed
+}
+
+test "a team or a player is the same however the name is typed" (seed: u32) {
+  var rng = random.new(seed), parts = List<List<Text>>()
+  for at in 0..1 + rng.below(4) {
+    if at > 0 { parts.push(joints[rng.below(joints.size)]) }
+    parts.push(letters[rng.below(letters.size)])
+  }
+
+  (name, again) = (type_out(edit rng, parts), type_out(edit rng, parts))
+  rows = on(1, "A", "abc") + ["1,9:00,A,steal,{name},", "1,5:00,A,sub,{again},f"]
+  expect analyze(log.read(log_of(rows))).stints.map(it => it.fives.first.names().size) == [4, 4]
+
+  renamed = log_of(rows).replace(",A,sub", ",{again},sub").replace(",A,", ",{name},")
+  expect analyze(log.read(renamed)) == analyze(log.read(log_of(rows)))
+}
