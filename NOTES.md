@@ -20,8 +20,9 @@
 6. Every second of the game is in exactly one stint.
 
 ## Other rules
-- Names of teams and players match whatever their case, and are shown as first spelled. Two
-  teammates need different names, but opponents don't.
+- Names of teams and players match whatever their case, width, invisible characters, or kind of
+  space, apostrophe or dash, and are shown as first spelled. Accents count, but the Turkish ı matches
+  i. Two teammates need different names, but opponents don't.
 - The teams are reported in the order that the log's plays first name them.
 - A ten that's on for no time and no points, as between two substitutions, has no stint.
 - A free throw's shooter is on the court when it's shot, even if they came in after the foul.

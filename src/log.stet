@@ -240,10 +240,10 @@ fn Row.free_throw(self, kind: FoulKind) -> Action {
 
 fn Draft.team(edit self, row: Row) -> Team {
   if row.team.is_empty() { fail row.refusal("'{row.event.name}' needs a team") }
-  key = unicode.name_key(row.team)
+  key = names.key(row.team)
   for at, team in Team.all {
     if at == @team_names.size { @team_names.push(row.team) }
-    if unicode.name_key(@team_names[at]) == key { return team }
+    if names.key(@team_names[at]) == key { return team }
   }
 
   fail row.refusal("'{row.team}' would be a third team, after {@team_names.join(" and ")}")
@@ -255,7 +255,7 @@ fn Draft.player(edit self, row: Row, team: Team, name: Str) -> Player {
     fail row.refusal("'{name}' isn't a name: leave an unknown player blank")
   }
 
-  @spellings.get_or_insert((team, unicode.name_key(name)), name)
+  @spellings.get_or_insert((team, names.key(name)), name)
 }
 
 fn Draft.finish(take self, line: Int) -> Game {

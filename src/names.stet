@@ -1,4 +1,4 @@
-// What counts as a name. Taking anything else for one could fill a gap in a five, and hide it.
+// What counts as a name, and as the same name. A slip in either could hide a gap in a five.
 import unicode
 
 const stand_ins: List<Text> = ["team", "unknown", "none", "null", "n/a"]
@@ -13,6 +13,35 @@ pub fn is_name(text: Str) -> Bool {
 
 fn is_letter_or_digit(c: Char) -> Bool {
   (unicode.is_letter(c) or unicode.is_digit(c)) and not unicode.is_default_ignorable(c)
+}
+
+// It's the same for each way of typing a name. Accents and punctuation still tell names apart.
+pub fn key(name: Str) -> Text {
+  var plain = ""
+  for c in unicode.nfkd(name).chars {
+    if not is_unseen(c) { plain.push_char(usual_form(c)) }
+  }
+
+  // The Turkish İ folds to an i with a second dot.
+  unicode.words(unicode.name_key(plain)).join(" ").replace("i\u{307}", "i")
+}
+
+fn is_unseen(c: Char) -> Bool {
+  unicode.is_default_ignorable(c) or (c.is_unsafe_to_print() and not c.is_space())
+}
+
+fn usual_form(c: Char) -> Char {
+  match c {
+    '’' | '‘' | 'ʼ' => '\''
+    'ı' => 'i'  // I is the capital of both.
+    _ if unicode.category(c) == :dash_punctuation => '-'
+    else => c
+  }
+}
+
+test "different names stay apart" {
+  (one, other) = each(("0", "00"), ("Li Na", "Lina"), ("Jose", "José"), ("Lee", "Lee*"))
+  expect key(one) != key(other)
 }
 
 test "numbers, other scripts and names that resemble a stand-in are names" {
