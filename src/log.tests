@@ -133,6 +133,12 @@ test "a bad row is refused with its line and the reason" {
   expect refusal("{opening}{row}\n{finals}") == "3: {reason}"
 }
 
+test "two ditto marks don't hide the rows between them" {
+  rows = "1,6:00,A,missed,Ann,\"\n1,5:00,A,sub,Ann,Bo\n1,4:00,A,missed,Cy,\"\n"
+  expect refusal(opening + rows + finals)
+    == "3: a quoted cell seems to run on into the rows below: look for a stray quote"
+}
+
 test "a log with the wrong shape is refused" {
   expect refusal("") == "1: the header has no 'period' column"
   expect refusal(opening + "1,9:00,A,dunk,Ann,\n").starts_with("3: 'dunk' isn't one of start, on,")
