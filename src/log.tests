@@ -157,3 +157,21 @@ test "a log with the wrong shape is refused" {
   expect refusal(opening + finals + "2,5:00,,start,,")
     == "5: the game goes on after its final score"
 }
+
+test "wherever two quotes stray, a log is refused or all its rows are read" {
+  rows = [
+    "period,clock,team,event,player,detail,note",
+    "1,12:00,,start,,,",
+    "1,6:00,A,missed,Ann,,",
+    "1,5:00,A,sub,Ann,Bo,",
+    "1,4:00,B,timeout,,,",
+    "1,0:00,A,final,,0,",
+    "1,0:00,B,final,,0,",
+  ]
+  var cells = rows.map(row => row.split(',').map(it => "{it}"))
+  (first, last, column) = (each(0..7), each(0..7), each(0..7))
+  cells[first][column].insert(0, "\"")
+  cells[last][column].add("\"")
+  game = read(cells.map(row => row.join(",")).join("\n")) catch _ { return }
+  expect game.plays.map(play => play.line) == [2, 3, 4, 5, 7]
+}
