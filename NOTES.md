@@ -36,4 +36,6 @@
   if nothing else disputes it.
 - A clock that goes back, a period out of order or a missing final score makes a log unreadable. Only
   the first unreadable row is reported.
+- So does a cell with a line break and as many commas as a row, since stray quotes may have hidden
+  rows in it.
 - Players and lineups are listed by plus-minus, then by time, then by name.

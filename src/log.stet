@@ -63,6 +63,7 @@ pub fn read(bytes: [u8]) -> Game {
     check_header(reader)
     while reader.next() {
       last_line = reader.line
+      check_quotes(reader)
       if not reader.row.all(cell => cell.is_blank()) { draft.add(parse_row(reader)) }
     }
   } catch csv.ParseError(e) {
@@ -85,6 +86,15 @@ fn check_header(reader: csv.Reader) {
     if not reader.names.any(name => name == column) {
       fail Unreadable { line: reader.line, reason: "the header has no '{column}' column" }
     }
+  }
+}
+
+// Two stray quotes, such as ditto marks, make one cell of all that's between them. The row only has
+// the right length if that cell took in a whole row's commas.
+fn check_quotes(reader: csv.Reader) {
+  if reader.row.any(cell => cell.has('\n') and cell.count(",") >= reader.row.size - 1) {
+    reason = "a quoted cell seems to run on into the rows below: look for a stray quote"
+    fail Unreadable { line: reader.line, reason }
   }
 }
 

@@ -133,6 +133,11 @@ test "a bad row is refused with its line and the reason" {
   expect refusal("{opening}{row}\n{finals}") == "3: {reason}"
 }
 
+test "a quoted cell can have several lines, which all count" {
+  game = read(opening + "1,6:00,A,missed,Ann,\"long,\nand wide\"\n1,5:00,A,on,Bo,\n" + finals)
+  expect game.plays.map(play => play.line) == [2, 3, 5, 7]
+}
+
 test "two ditto marks don't hide the rows between them" {
   rows = "1,6:00,A,missed,Ann,\"\n1,5:00,A,sub,Ann,Bo\n1,4:00,A,missed,Cy,\"\n"
   expect refusal(opening + rows + finals)
