@@ -30,8 +30,6 @@ pub fn add_scores(a: Score, b: Score) -> Score {
   PerTeam { first: a.first + b.first, second: a.second + b.second }
 }
 
-pub fn margin(score: Score, team: Team) -> Int { score.of(team) - score.of(team.opponent()) }
-
 // A player's name, in one spelling throughout. It's only unique within a team.
 pub type Player = Text
 
