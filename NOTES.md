@@ -8,6 +8,12 @@
   team, and the other periods, stand.
 - **What if the plays don't add up to the final score?** Then the stints can't reach the final
   margin without inventing a basket. We report the difference, and mark every total as uncertain.
+- **Should a log list each team's players?** We say no, so a misspelling, an opponent under the wrong
+  team or a team's own name is one more player, and can fill a gap unnoticed. A roster would catch
+  those, but every log would need one.
+- **Is someone an opener if they only shoot a free throw before the period's clock has run?** We say
+  yes, since they do something before being subbed in. If they in fact sat down before play began,
+  they dispute the period or fill its gap. The alternative is to take no such shot as evidence.
 
 ## Rules that must always hold
 1. A team's stints add up to the game's final margin, or the report says that the log doesn't.
@@ -38,4 +44,5 @@
   the first unreadable row is reported.
 - So does a cell with a line break and as many commas as a row, since stray quotes may have hidden
   rows in it.
+- A later gap marks an ejected player's totals like anyone else's, though they couldn't fill it.
 - Players and lineups are listed by plus-minus, then by time, then by name.

@@ -80,7 +80,8 @@ total counts only the stints that the player or lineup is known to be in.
 | has plays that don't add up to the final score | Gives both numbers, and marks every plus-minus. |
 
 A mistake that leaves a consistent log can't be noticed, such as a missing substitution whose
-incoming player does nothing for the rest of the period.
+incoming player does nothing for the rest of the period, or a misspelled name in a period that shows
+only four other openers.
 
 ## What's proved, and what's tested
 
@@ -105,26 +106,28 @@ that the report is laid out from. They cover any run that finishes. Proved:
   the stints whose five isn't established, add up to the same margin.
 - **Totals.** Everyone whom the log shows on the court or coming in is listed once, and so is each
   lineup that has a stint, by plus-minus and then by time. Each has just the time and the points that
-  the log has them on for, with free throws counted at their fouls.
+  the log has them on for outside disputed periods, with free throws counted at their fouls.
 - **Marks.** A player's or lineup's total is marked exactly when the plays miss the final score, a
   made free throw has no foul, or they could fill the gap in some stint. Anyone could fill a disputed
   five. Any other gap could hold a player who makes no play and doesn't come in during its period,
   or a lineup made of all the gap's known players and such others.
 - **Problems.** A line is named for each period in which a team lacks five known players, for the
-  first play in it that doesn't fit, for each stoppage whose free throws don't match, and for each
-  final score that the plays miss. They're in order of line, and a log with none of those faults has
-  no problems.
+  first play in it that's from the bench or brings in someone who's on, for each stoppage whose free
+  throws don't match, and for each final score that the plays miss. They're in order of line, and a
+  log with none of those faults has no problems.
 - **Exit codes.** A log that's refused exits with 2, and no report is written. One that's read is
   analyzed, and the report is laid out from that analysis. The exit code is then 3 if the report can't
   be written, and otherwise 1 or 0 by whether there are problems.
 
 Only tested:
 
-- Reading rows into plays: which events show a player on the court, the matching of names, line
-  numbers, and that a good log is accepted. The proofs also take a play's points as the code has them.
+- Reading rows into plays: which events show a player on the court, what counts as a name, the
+  matching of names, line numbers, that no row is lost, and that a good log is accepted. The proofs
+  also take a play's points, and which of two values is a team's, as the code has them.
 - That stints are in order and aren't split without a change, and that each point is in the right one
   of several stints with the same ten.
-- That the rule for marks leaves no total unmarked that could be different, and marks no other.
+- That the rule for marks leaves no total unmarked that could be different, and that, apart from
+  an ejected player's, it marks no other.
 - Which line of a period or a stoppage a problem names, the later plays that don't fit, and the
   problems' words.
 - The order of totals that tie on both plus-minus and time.
