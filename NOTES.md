@@ -1,19 +1,9 @@
 # Notes
 
 ## Open questions about the spec
-- **Does a stint run on into the next period if the same ten stay on?** We say no, as published
-  stint tables do. Player and lineup totals are the same either way.
-- **How much of a period can be trusted once it contradicts itself?** We say none of that team's
-  players in that period, since the log doesn't show which of the clashing rows is wrong. The other
-  team, and the other periods, stand.
-- **What if the plays don't add up to the final score?** Then the stints can't reach the final
-  margin without inventing a basket. We report the difference, and mark every total as uncertain.
-- **Should a log list each team's players?** We say no, so a misspelling, an opponent under the wrong
-  team or a team's own name is one more player, and can fill a gap unnoticed. A roster would catch
-  those, but every log would need one.
-- **Is someone an opener if they only shoot a free throw before the period's clock has run?** We say
-  yes, since they do something before being subbed in. If they in fact sat down before play began,
-  they dispute the period or fill its gap. The alternative is to take no such shot as evidence.
+- **Should `--csv` guard against a name that a spreadsheet would run, such as `=1+1`?** We say no,
+  since the usual guard, a leading `'`, changes the name for every other reader. Import the CSV's
+  names as text if the logs aren't trusted.
 
 ## Rules that must always hold
 1. A team's stints add up to the game's final margin, or the report says that the log doesn't.
@@ -24,12 +14,21 @@
 5. A plus-minus is what was scored minus what was allowed while that player or lineup was on. If
    the log leaves it in doubt, it's marked.
 6. Every second of the game is in exactly one stint.
+7. A season's figure is exactly the sum of its counted games' figures, in whatever order I give the
+   logs.
+8. If any counted game leaves a figure in doubt, it's marked.
+9. A team's lineups for a season, with "(five not established)", add up to its Total. Unless marked,
+   that's the sum of its final margins.
 
 ## Other rules
 - Names of teams and players match whatever their case, width, invisible characters, or kind of
   space, apostrophe or dash, and are shown as first spelled. Accents count, but the Turkish ı matches
   i. Two teammates need different names, but opponents don't.
-- The teams are reported in the order that the log's plays first name them.
+- A log has no roster, so a misspelling, an opponent under the wrong team or a team's own name is one
+  more player, and can fill a gap unnoticed.
+- One game's teams are reported in the order that the log's plays first name them.
+- A stint ends with its period, even if the same ten stay on.
+- Someone who only shoots a free throw before the period's clock has run is one of its openers.
 - A ten that's on for no time and no points, as between two substitutions, has no stint.
 - A free throw's shooter is on the court when it's shot, even if they came in after the foul.
 - The clock hasn't run between one period's 0:00 and the next one's start, so a foul at the buzzer
@@ -46,3 +45,14 @@
   rows in it.
 - A later gap marks an ejected player's totals like anyone else's, though they couldn't fill it.
 - Players and lineups are listed by plus-minus, then by time, then by name.
+- In a season, "by name" means by the spelling that its tables show, which also orders the names in
+  a lineup. So the order of the logs can change spellings and the order of ties, but no figure.
+- A player whom a game only ejects from the bench isn't listed by it, so it doesn't set their
+  spelling for the season.
+- `--clean` still counts a game whose only problem is missed free throws that don't match their
+  fouls. It never prints the problems' closing sentence, since no row can be marked.
+- One of a season's logs may be `-`, for standard input, and is named `-`.
+- Each later copy of a log is refused, along with the name of the first. Copies of a log that can't
+  be read are each refused for that.
+- A name can't send codes to the terminal, so its control characters are shown as `�`. The CSV keeps
+  tabs and line breaks.
