@@ -45,6 +45,10 @@ data Gap { period: Int, five: Five }
 // For each player, the periods in which the log names them.
 type Roster = Map<Player, Set<Int>>
 
+// What a game leaves in doubt for one team. It can be asked about anyone, even if the log never
+// names them.
+pub type Doubts { pub readonly are_points_certain: Bool, gaps: List<Gap>, roster: Roster }
+
 spec fn Tally.margin(self) -> Int { @scored - @allowed }
 
 spec fn has_a_stint(lineup: [Player], stints: [Stint], team: Team) -> Bool {
@@ -86,29 +90,39 @@ spec fn may_be(five: Five, period: Int, plays: [Play], team: Team, lineup: [Play
     }
 }
 
+// The points are in doubt, or some stint may hide the player.
+pub spec fn is_player_in_doubt(player: Player, game: Game, analysis: Analysis, team: Team) -> Bool {
+  not analysis.are_points_certain or any stint in analysis.stints {
+    may_hide(stint.fives.of(team), stint.period, game.plays, team, player)
+  }
+}
+
+pub spec fn is_lineup_in_doubt(
+  lineup: [Player],
+  game: Game,
+  analysis: Analysis,
+  team: Team,
+) -> Bool {
+  not analysis.are_points_certain or any stint in analysis.stints {
+    may_be(stint.fives.of(team), stint.period, game.plays, team, lineup)
+  }
+}
+
 // It has the time and points of the stints that the player is known to be in. It's marked exactly
-// when the points are in doubt, or another stint may hide them.
+// when they're in doubt.
 spec fn is_total_of_player(total: Total, game: Game, analysis: Analysis, team: Team) -> Bool {
   opaque
   [player] = total.players else return false
-  is_in_doubt = any stint in analysis.stints {
-    may_hide(stint.fives.of(team), stint.period, game.plays, team, player)
-  }
-
   is_tally_of(total.tally, analysis.stints, team, [player])
-    and total.is_certain == (analysis.are_points_certain and not is_in_doubt)
+    and total.is_certain == not is_player_in_doubt(player, game, analysis, team)
 }
 
 // The same, for five players.
 spec fn is_total_of_lineup(total: Total, game: Game, analysis: Analysis, team: Team) -> Bool {
   opaque
-  is_in_doubt = any stint in analysis.stints {
-    may_be(stint.fives.of(team), stint.period, game.plays, team, total.players)
-  }
-
   is_lineup(total.players)
     and is_tally_of(total.tally, analysis.stints, team, total.players)
-    and total.is_certain == (analysis.are_points_certain and not is_in_doubt)
+    and total.is_certain == not is_lineup_in_doubt(total.players, game, analysis, team)
 }
 
 spec fn is_ranked(totals: [Total]) -> Bool {
@@ -155,13 +169,11 @@ pub fn add_up(game: Game, analysis: Analysis, team: Team) -> Totals {
 
   claim is_ranked(result.players) and is_ranked(result.lineups)
 
-  roster = roster_of(game.plays, team)
+  doubts = Doubts.of(game, analysis, team)
   gap_stints = analysis.stints.filter(stint => not stint.fives.of(team).is_complete())
-  gaps = gap_stints.map(stint => Gap { period: stint.period, five: stint.fives.of(team) })
-  prove every gap in gaps { not gap.five.is_complete() }
 
   var players = List<Total>()
-  player_tallies = tally_players(analysis.stints, team, roster.keys())
+  player_tallies = tally_players(analysis.stints, team, doubts.roster.keys())
   for player, tally in player_tallies {
     invariant every total in players { is_total_of_player(total, game, analysis, team) }
     invariant every anyone: Player {
@@ -169,11 +181,7 @@ pub fn add_up(game: Game, analysis: Analysis, team: Team) -> Totals {
         == Int(player_tallies.has(anyone) and not _rest.has(anyone))
     }
 
-    is_certain = analysis.are_points_certain and not gaps.any(gap => gap.could_hide(player, roster))
-    prove is_certain
-      == (analysis.are_points_certain
-        and not any gap in gaps { may_hide(gap.five, gap.period, game.plays, team, player) })
-    proof gaps_hide_the_same_players(gaps, analysis.stints, game.plays, team, player)
+    is_certain = not doubts.marks_player(player)
     players.push(Total { players: [player], tally, is_certain })
   }
 
@@ -189,11 +197,7 @@ pub fn add_up(game: Game, analysis: Analysis, team: Team) -> Totals {
     invariant lineups.sum(total => total.tally.margin())
       == lineup_tallies.values()[..lineups.size].sum(it => it.margin())
 
-    is_certain = analysis.are_points_certain and not gaps.any(gap => gap.could_be(lineup, roster))
-    prove is_certain
-      == (analysis.are_points_certain
-        and not any gap in gaps { may_be(gap.five, gap.period, game.plays, team, lineup) })
-    proof gaps_hide_the_same_lineups(gaps, analysis.stints, game.plays, team, lineup)
+    is_certain = not doubts.marks_lineup(lineup)
     prove is_total_of_lineup(Total { players: lineup, tally, is_certain }, game, analysis, team)
     lineups.push(Total { players: lineup, tally, is_certain })
   }
@@ -313,6 +317,39 @@ fn tally_lineups(stints: [Stint], team: Team) -> Map<List<Player>, Tally> {
   tallies
 }
 
+pub fn Doubts.of(game: Game, analysis: Analysis, team: Team) -> Doubts {
+  claim result.are_of(game, analysis, team)
+
+  gaps = analysis.stints
+    .filter(stint => not stint.fives.of(team).is_complete())
+    .map(stint => Gap { period: stint.period, five: stint.fives.of(team) })
+  Doubts {
+    are_points_certain: analysis.are_points_certain,
+    gaps,
+    roster: roster_of(game.plays, team),
+  }
+}
+
+pub fn Doubts.marks_player(self, player: Player) -> Bool {
+  claim every game: Game, analysis: Analysis, team: Team {
+    if @are_of(game, analysis, team) { result == is_player_in_doubt(player, game, analysis, team) }
+  } by {
+    gaps_hide_the_same_players(@gaps, analysis.stints, game.plays, team, player)
+  }
+
+  not @are_points_certain or @gaps.any(gap => gap.could_hide(player, @roster))
+}
+
+pub fn Doubts.marks_lineup(self, lineup: [Player]) -> Bool {
+  claim every game: Game, analysis: Analysis, team: Team {
+    if @are_of(game, analysis, team) { result == is_lineup_in_doubt(lineup, game, analysis, team) }
+  } by {
+    gaps_hide_the_same_lineups(@gaps, analysis.stints, game.plays, team, lineup)
+  }
+
+  not @are_points_certain or @gaps.any(gap => gap.could_be(lineup, @roster))
+}
+
 fn roster_of(plays: [Play], team: Team) -> Roster {
   claim is_roster_of(result, plays, team)
   claim every player: Player {
@@ -343,7 +380,7 @@ fn Gap.could_hide(self, player: Player, roster: Roster) -> Bool {
     }
   }
 
-  @five is :disputed(_) or not roster[player].has(@period)
+  @five is :disputed(_) or not (roster.get(player) is some(periods) and periods.has(@period))
 }
 
 fn Gap.could_be(self, lineup: [Player], roster: Roster) -> Bool {

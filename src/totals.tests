@@ -70,6 +70,16 @@ test "a lineup isn't in doubt if its fifth is known to be on the bench during th
   expect brief(totals_of(["1,9:00,A,sub,e,f"] + second, (0, 0)).lineups) == "abcdf 0, abcde 0?"
 }
 
+test "someone whom the log never names is in doubt wherever they could fill a gap" {
+  played = game_of(on(1, "A", "abcd") + on(1, "B", "pqrst"))
+  with_gap = Doubts.of(played, analysis.analyze(played), :first)
+  expect with_gap.marks_player("z") and with_gap.marks_lineup(["a", "b", "c", "d", "z"])
+  expect not with_gap.marks_player("a") and not with_gap.marks_lineup(["a", "b", "c", "y", "z"])
+
+  without = Doubts.of(played, analysis.analyze(played), :second)
+  expect not without.marks_player("z") and not without.marks_lineup(["p", "q", "r", "s", "z"])
+}
+
 // A's rows for a period, which may leave out some of its openers or name a sixth.
 fn random_period(edit rng: random.Rng, period: Int) -> List<Text> {
   var squad = "abcdefg".char_list()

@@ -19,6 +19,12 @@ spec fn gaps_in(stints: [Stint], team: Team) -> [Gap] {
     .map(stint => Gap { period: stint.period, five: stint.fives.of(team) })
 }
 
+pub spec fn Doubts.are_of(self, game: Game, analysis: Analysis, team: Team) -> Bool {
+  @are_points_certain == analysis.are_points_certain
+    and identical(@gaps, gaps_in(analysis.stints, team))
+    and is_roster_of(@roster, game.plays, team)
+}
+
 proof fn gaps_hide_the_same_players(
   gaps: [Gap],
   stints: [Stint],
