@@ -1,0 +1,41 @@
+import ./logs { game_of, on }
+
+fn brief(side: Side) -> List<Text> {
+  side.figures.map(
+    it => "{it.subject.kind.name} {it.subject.players.join("")} {it.tally.plus_minus()}"
+  )
+}
+
+test "a side has each of the game's rows, under names that don't depend on their spelling" {
+  rows: List<Text> = ["1,9:00,A,made,a,3", "2,12:00,,start,,", "2,5:00,B,made,,2"]
+  side = of(game_of(on(1, "A", "abcdE") + rows, (3, 2))).first
+  expect brief(side) == [
+    "player a 3", "player b 3", "player c 3", "player d 3", "player e 3", "lineup abcde 3",
+    "unestablished  -2", "total  1",
+  ]
+  expect side.spellings["e"] == "E"
+}
+
+test "a gap marks those who could fill it, and points in doubt mark every row" {
+  subjects = [
+    Subject { kind: :player, players: ["d"] },
+    Subject { kind: :player, players: ["z"] },
+    Subject { kind: :lineup, players: ["a", "b", "c", "d", "z"] },
+    Subject { kind: :lineup, players: ["a", "b", "c", "y", "z"] },
+    Subject { kind: :unestablished },
+    Subject { kind: :total },
+  ]
+  with_gap = of(game_of(on(1, "A", "abcD"))).first
+  expect subjects.map(it => with_gap.marks(it)) == [false, true, true, false, false, false]
+
+  short = of(game_of(on(1, "A", "abcde"), (0, 2))).first
+  expect subjects.all(it => short.marks(it))
+}
+
+test "an ejection still holds under a name's key, and doesn't list a player" {
+  played_on = of(game_of(on(1, "A", "abcdE") + ["1,9:00,A,ejection,E,"])).first
+  expect played_on.marks(Subject { kind: :player, players: ["a"] })
+
+  from_bench = of(game_of(on(1, "A", "abcde") + ["1,9:00,A,ejection,F,"])).first
+  expect not from_bench.spellings.has("f")
+}
