@@ -22,8 +22,7 @@ pub fn Tally.of(stint: Stint, team: Team) -> Tally {
   }
 }
 
-fn Tally.add(edit self, stint: Stint, team: Team) {
-  more = Tally.of(stint, team)
+pub fn Tally.add(edit self, more: Tally) {
   @time += more.time
   @scored += more.scored
   @allowed += more.allowed
@@ -229,7 +228,7 @@ pub fn tally_all(stints: [Stint], team: Team) -> Tally {
   claim result.margin() == margin_in(stints, team)
 
   var tally = Tally {}
-  for stint in stints { tally.add(stint, team) }
+  for stint in stints { tally.add(Tally.of(stint, team)) }
   tally
 }
 
@@ -272,7 +271,7 @@ fn tally_players(stints: [Stint], team: Team, everyone: [Player]) -> Map<Player,
         )
       }
 
-      tallies.get_or_insert(player, Tally {}).add(stint, team)
+      tallies.get_or_insert(player, Tally {}).add(Tally.of(stint, team))
     }
   }
 
@@ -310,7 +309,7 @@ fn tally_lineups(stints: [Stint], team: Team) -> Map<List<Player>, Tally> {
         court.is_one_lineup(five, players, lineup)
       }
 
-      tallies.get_or_insert(players, Tally {}).add(stint, team)
+      tallies.get_or_insert(players, Tally {}).add(Tally.of(stint, team))
     }
   }
 
