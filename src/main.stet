@@ -1,24 +1,43 @@
-// The command: it reads a log, and prints the report.
+// The command: it reads a log, or a season of them, and prints the report.
 import cli
 import io
 import system
 import ./analysis { analyze }
 import ./log
 import ./report
+import ./season { Entry }
+import ./season_report
 
 // Rebuilds who was on the court from a basketball game's play-by-play, and reports each stint and
 // the plus-minus of every player and lineup.
 data Options {
-  log: cli.FileOrDash,  // the play-by-play, or - for standard input
+  logs: List<cli.FileOrDash>,  // the play-by-play, or - for standard input
+  season: Bool,                // add up one or more logs
 }
 
-Options is cli.Cli { log as "LOG" }
+Options is cli.Cli { logs as "LOG" }
 
 fn report_error(exit_code: u8, message: Str) -> u8 {
   io.report(exit_code, "plusminus: {system.unquoted_line(message)}")
 }
 
+fn report_usage(message: LogLine) -> u8 { cli.report(cli.invalid("plusminus", message)) }
+
 fn main() -> u8 {
+  // What's claimed of these two's exit codes holds for the command.
+  claim every run_game(_) returned code { result == code }
+  claim every run_season(_) returned code { result == code }
+
+  options = cli.read<Options>("plusminus") catch e { return cli.report(e) }
+  match options.logs {
+    [] => report_usage("too few arguments for LOG: expected 1")
+    _ if options.season => run_season(options.logs)
+    [only] => run_game(only)
+    else => report_usage("too many arguments for LOG: expected 1")
+  }
+}
+
+fn run_game(file: cli.FileOrDash) -> u8 {
   // Once a log is read, the exit code says whether the report was written and whether it has
   // problems.
   claim every analyze(_) returned found {
@@ -44,10 +63,7 @@ fn main() -> u8 {
     or log.read returned _
     or (result == 2 and io.write_stdout never called)
 
-  options = cli.read<Options>("plusminus") catch e { return cli.report(e) }
-  bytes = io.reader_or_stdin(options.log.path()).read_all() catch e {
-    return report_error(2, "{e}")
-  }
+  bytes = io.reader_or_stdin(file.path()).read_all() catch e { return report_error(2, "{e}") }
 
   game = log.read(bytes) catch e { return report_error(2, "line {e.line}: {e.reason}") }
 
@@ -57,4 +73,30 @@ fn main() -> u8 {
   }
 
   if analysis.findings.is_empty() { 0 } else { 1 }
+}
+
+fn run_season(files: [cli.FileOrDash]) -> u8 {
+  var entries = List<Entry>(), exit_code: u8 = 0
+  for file in files {
+    bytes = io.reader_or_stdin(file.path()).read_all() catch e {
+      exit_code = report_error(2, "{e}")
+      continue
+    }
+
+    game = log.read(bytes) catch e {
+      exit_code = report_error(2, "{file.text()}: line {e.line}: {e.reason}")
+      continue
+    }
+
+    entries.push(Entry.of(file.text(), game))
+  }
+
+  if exit_code != 0 { return exit_code }
+
+  teams = season.add_up(season.counted_sides(entries))
+  io.write_stdout(season_report.text(entries, teams)) catch e {
+    return report_error(3, "the output is incomplete: {e}")
+  }
+
+  if season.has_problems(entries) { 1 } else { 0 }
 }

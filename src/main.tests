@@ -140,3 +140,76 @@ test "a log that can't be read exits with 2, and prints no report" with scenario
     }
   })
 }
+
+test "without --season, it takes just one log" with scenarios {
+  with_tool(() => {
+    expect run_command("game.csv game.csv") == CommandResult {
+      exit_code: 2,
+      stderr: "plusminus: too many arguments for LOG: expected 1 (see --help)\n",
+    }
+
+    expect run_command(each("", "--season")) == CommandResult {
+      exit_code: 2,
+      stderr: "plusminus: too few arguments for LOG: expected 1 (see --help)\n",
+    }
+  })
+}
+
+const season_files = embed "../examples/season/"
+
+fn season_file(name: Str) -> Text {
+  (_, bytes) = season_files.first_where(file => file.0 == name) else panic("no such example")
+  bytes.utf8_lossy()
+}
+
+fn with_season(scene: fn()) {
+  with_tool(() => {
+    for (name, bytes) in season_files { scenarios.write_file(name, bytes) }
+    scenarios.write_file("away/b.csv", season_file("b.csv"))
+    scenarios.write_file(
+      "bad.csv",
+      "period,clock,team,event,player,detail\n1,10:00,,start,,\n1,9:00,Owls,dunk,Adams,2\n",
+    )
+    scene()
+  })
+}
+
+test "a season's whole report" with scenarios {
+  with_season(() => {
+    expect run_command("--season a.csv away/b.csv")
+      == CommandResult { stdout: season_file("sound.txt") }
+    expect run_command("--season a.csv gap.csv")
+      == CommandResult { exit_code: 1, stdout: season_file("gap.txt") }
+    expect run_command("--season short.csv a.csv disputed.csv stray.csv")
+      == CommandResult { exit_code: 1, stdout: season_file("doubts.txt") }
+  })
+}
+
+test "one of a season's logs can be standard input" with scenarios {
+  with_season(() => {
+    expect run_command("--season - away/b.csv", input: season_file("a.csv"))
+      == CommandResult { stdout: season_file("sound.txt").replace("a.csv", "-") }
+  })
+}
+
+test "a season names every log that can't be read, and prints no report" with scenarios {
+  with_season(() => {
+    reason = run_command("bad.csv").stderr.trim_prefix("plusminus: ")
+    expect reason.starts_with("line 3: 'dunk' isn't one of ")
+    expect run_command("--season missing.csv a.csv bad.csv") == CommandResult {
+      exit_code: 2,
+      stderr: "plusminus: \"missing.csv\": no such file or folder\nplusminus: bad.csv: {reason}",
+    }
+  })
+}
+
+test "no name in a season can send codes to the terminal" with scenarios {
+  with_tool(() => {
+    scenarios.write_file(
+      "\u{1b}c",
+      flawed.replace("Owls", "O\u{1b}[2J").replace("Adams", "\u{1b}c"),
+    )
+    run = run_command("--season '\u{1b}c'")
+    expect run.exit_code == 1 and not run.stdout.has(0x1b)
+  })
+}

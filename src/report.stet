@@ -4,11 +4,12 @@ import unicode
 import ./analysis { Analysis }
 import ./clock
 import ./court { Five, team_size }
-import ./game { Game, Team }
+import ./findings { Finding }
+import ./game { FinalScore, Game, PerTeam, Team }
 import ./totals { Tally, Total, Totals }
 
 pub fn text(game: Game, analysis: Analysis) -> Text {
-  var sections: List<Text> = [headline(game)]
+  var sections: List<Text> = ["Final: {score(game.names, game.final)}\n"]
   if not analysis.findings.is_empty() { sections.push(problems_section(game, analysis)) }
   sections.push(stints_section(game, analysis))
   for team in Team.all {
@@ -21,12 +22,14 @@ pub fn text(game: Game, analysis: Analysis) -> Text {
 }
 
 // A line for each finding, which is safe to print.
-fn problems(game: Game, analysis: Analysis) -> List<Text> {
-  analysis.findings.map(it => printf.replace_control_chars(it.describe(game.names.of(it.team))))
+pub fn problems(names: PerTeam<Text>, findings: [Finding]) -> List<Text> {
+  findings.map(it => printf.replace_control_chars(it.describe(names.of(it.team))))
 }
 
 // Names are often written "Lee, J.", so a comma wouldn't do between them.
-const between_names = " / "
+pub const between_names = " / "
+
+pub const unestablished_label = "(five not established)"
 
 fn describe_five(five: Five) -> Text {
   if five is :disputed(_) { return "? (disputed)" }
@@ -37,15 +40,15 @@ fn describe_five(five: Five) -> Text {
 
 fn name_of(game: Game, team: Team) -> Text { printf.replace_control_chars(game.names.of(team)) }
 
-fn headline(game: Game) -> Text {
-  scores = Team.all.map(team => "{name_of(game, team)} {game.final.of(team).points}")
-  "Final: {scores.join(", ")}\n"
+pub fn score(names: PerTeam<Text>, final: PerTeam<FinalScore>) -> Text {
+  scores = Team.all.map(team => "{names.of(team)} {final.of(team).points}")
+  printf.replace_control_chars(scores.join(", "))
 }
 
 fn problems_section(game: Game, analysis: Analysis) -> Text {
   """
     Problems in the log
-    {problems(game, analysis).join("\n")}
+    {problems(game.names, analysis.findings).join("\n")}
     Below, ? stands for an unknown player, or marks a figure that these problems may have changed.
 
     """
@@ -80,7 +83,7 @@ fn players_section(team: Str, team_totals: Totals) -> Text {
 fn lineups_section(team: Str, team_totals: Totals, are_points_certain: Bool) -> Text {
   var rows = team_totals.lineups.map(total_row)
   if team_totals.unestablished is some(tally) {
-    rows.push(tally_cells(tally, are_points_certain) + ["(five not established)"])
+    rows.push(tally_cells(tally, are_points_certain) + [unestablished_label])
   }
 
   totals_table("{team} lineups", "Lineup", rows)
@@ -90,7 +93,7 @@ fn totals_table(title: Str, who: Text, rows: List<List<Text>>) -> Text {
   titled_table(title, [tally_headings() + [who]] + rows, [:right, :right, :right, :right])
 }
 
-fn titled_table(title: Str, rows: [List<Text>], alignments: [unicode.Align]) -> Text {
+pub fn titled_table(title: Str, rows: [List<Text>], alignments: [unicode.Align]) -> Text {
   lines = unicode.format_table(rows, alignments).lines().map(line => "{line.trim_end()}\n")
   "{title}\n{lines.join("")}"
 }
@@ -100,9 +103,9 @@ fn total_row(total: Total) -> List<Text> {
 }
 
 // The last column leaves room for a mark, so that the digits line up.
-fn tally_headings() -> List<Text> { ["Time", "For", "Against", "+/- "] }
+pub fn tally_headings() -> List<Text> { ["Time", "For", "Against", "+/- "] }
 
-fn tally_cells(tally: Tally, is_certain: Bool) -> List<Text> {
+pub fn tally_cells(tally: Tally, is_certain: Bool) -> List<Text> {
   sign = if tally.plus_minus() > 0 { "+" } else { "" }
   mark = if is_certain { " " } else { "?" }
   [clock.show(tally.time), "{tally.scored}", "{tally.allowed}", "{sign}{tally.plus_minus()}{mark}"]

@@ -1,8 +1,33 @@
 // Adds up many games for each team.
-import ./game { Player }
+import ./analysis { analyze }
+import ./findings { Finding }
+import ./game { FinalScore, Game, PerTeam, Player, Team }
 import ./names
 import ./sides { NameKey, Side, Subject }
 import ./totals { Tally }
+
+// What a season keeps of one log.
+pub data Entry {
+  log: Text,  // Its name, as typed.
+  names: PerTeam<Text>,
+  final: PerTeam<FinalScore>,
+  findings: List<Finding>,
+  sides: PerTeam<Side>,
+}
+
+pub fn Entry.of(log: Str, game: Game) -> Entry {
+  // The sides go by keys, but a problem has to name players as its own log spells them.
+  findings = analyze(game).findings
+  Entry { log, names: game.names, final: game.final, findings, sides: sides.of(game) }
+}
+
+pub fn has_problems(entries: [Entry]) -> Bool {
+  entries.any(entry => not entry.findings.is_empty())
+}
+
+pub fn counted_sides(entries: [Entry]) -> List<Side> {
+  entries.flat_map(entry => Team.all.map(team => copy entry.sides.of(team)))
+}
 
 pub data Row {
   subject: Subject,

@@ -1,0 +1,15 @@
+period,clock,team,event,player,detail
+1,10:00,,start,,
+1,10:00,Owls,on,Adams,
+1,10:00,Owls,on,Baker,
+1,10:00,Owls,on,Chen,
+1,10:00,Owls,on,Diaz,
+1,10:00,Owls,on,Evans,
+1,10:00,Elks,on,Moore,
+1,10:00,Elks,on,Novak,
+1,10:00,Elks,on,Okafor,
+1,10:00,Elks,on,Park,
+1,10:00,Elks,on,Reyes,
+1,4:00,Elks,free_throw,Park,made
+1,0:00,Owls,final,,0
+1,0:00,Elks,final,,1
