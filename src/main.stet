@@ -77,6 +77,7 @@ fn run_game(file: cli.FileOrDash) -> u8 {
 
 fn run_season(files: [cli.FileOrDash]) -> u8 {
   var entries = List<Entry>(), exit_code: u8 = 0
+  var seen = Map<List<u8>, Text>()  // The name of each log that's been read, by its bytes.
   for file in files {
     bytes = io.reader_or_stdin(file.path()).read_all() catch e {
       exit_code = report_error(2, "{e}")
@@ -88,6 +89,13 @@ fn run_season(files: [cli.FileOrDash]) -> u8 {
       continue
     }
 
+    if seen.get(bytes) is some(first) {
+      exit_code =
+        report_error(2, "{file.text()}: the same as {first}, so its game would count twice")
+      continue
+    }
+
+    seen[bytes] = file.text()
     entries.push(Entry.of(file.text(), game))
   }
 

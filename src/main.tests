@@ -213,3 +213,16 @@ test "no name in a season can send codes to the terminal" with scenarios {
     expect run.exit_code == 1 and not run.stdout.has(0x1b)
   })
 }
+
+test "a season refuses each copy of a log, and names both" with scenarios {
+  with_season(() => {
+    scenarios.write_file("copy.csv", season_file("a.csv"))
+    refusal = "the same as a.csv, so its game would count twice\n"
+    expect run_command("--season a.csv b.csv copy.csv")
+      == CommandResult { exit_code: 2, stderr: "plusminus: copy.csv: {refusal}" }
+    expect run_command("--season a.csv a.csv x -", input: season_file("a.csv")) == CommandResult {
+      exit_code: 2,
+      stderr: "plusminus: a.csv: {refusal}plusminus: \"x\": no such file or folder\nplusminus: -: {refusal}",
+    }
+  })
+}
