@@ -13,7 +13,8 @@ import ./season_report
 data Options {
   logs: List<cli.FileOrDash>,  // the play-by-play, or - for standard input
   season: Bool,                // add up one or more logs
-}
+  clean: Bool,                 // with --season, leave out a team's games that are in doubt
+} where season or not clean, "--clean needs --season"
 
 Options is cli.Cli { logs as "LOG" }
 
@@ -31,7 +32,7 @@ fn main() -> u8 {
   options = cli.read<Options>("plusminus") catch e { return cli.report(e) }
   match options.logs {
     [] => report_usage("too few arguments for LOG: expected 1")
-    _ if options.season => run_season(options.logs)
+    _ if options.season => run_season(options)
     [only] => run_game(only)
     else => report_usage("too many arguments for LOG: expected 1")
   }
@@ -75,10 +76,10 @@ fn run_game(file: cli.FileOrDash) -> u8 {
   if analysis.findings.is_empty() { 0 } else { 1 }
 }
 
-fn run_season(files: [cli.FileOrDash]) -> u8 {
+fn run_season(options: Options) -> u8 {
   var entries = List<Entry>(), exit_code: u8 = 0
   var seen = Map<List<u8>, Text>()  // The name of each log that's been read, by its bytes.
-  for file in files {
+  for file in options.logs {
     bytes = io.reader_or_stdin(file.path()).read_all() catch e {
       exit_code = report_error(2, "{e}")
       continue
@@ -101,8 +102,8 @@ fn run_season(files: [cli.FileOrDash]) -> u8 {
 
   if exit_code != 0 { return exit_code }
 
-  teams = season.add_up(season.counted_sides(entries))
-  io.write_stdout(season_report.text(entries, teams)) catch e {
+  teams = season.add_up(season.counted_sides(entries, options.clean))
+  io.write_stdout(season_report.text(entries, teams, options.clean)) catch e {
     return report_error(3, "the output is incomplete: {e}")
   }
 

@@ -196,10 +196,11 @@ test "a season names every log that can't be read, and prints no report" with sc
   with_season(() => {
     reason = run_command("bad.csv").stderr.trim_prefix("plusminus: ")
     expect reason.starts_with("line 3: 'dunk' isn't one of ")
-    expect run_command("--season missing.csv a.csv bad.csv") == CommandResult {
-      exit_code: 2,
-      stderr: "plusminus: \"missing.csv\": no such file or folder\nplusminus: bad.csv: {reason}",
-    }
+    expect run_command("--season {each("", "--clean")} missing.csv a.csv bad.csv")
+      == CommandResult {
+        exit_code: 2,
+        stderr: "plusminus: \"missing.csv\": no such file or folder\nplusminus: bad.csv: {reason}",
+      }
   })
 }
 
@@ -224,5 +225,36 @@ test "a season refuses each copy of a log, and names both" with scenarios {
       exit_code: 2,
       stderr: "plusminus: a.csv: {refusal}plusminus: \"x\": no such file or folder\nplusminus: -: {refusal}",
     }
+  })
+}
+
+test "--clean leaves a game out for each team that it leaves in doubt" with scenarios {
+  with_season(() => {
+    expect run_command("--season --clean short.csv gap.csv disputed.csv lone.csv")
+      == CommandResult { exit_code: 1, stdout: season_file("clean.txt") }
+    expect run_command("--season --clean short.csv").stdout == """
+      Games
+      short.csv: Elks 0, Owls 4 (left out for Elks and Owls)
+
+      Problems in the logs
+      short.csv: line 15: Owls: the final score is 4, but the plays add up to 2
+
+      """
+  })
+}
+
+test "--clean counts a game whose problem puts nothing in doubt" with scenarios {
+  with_season(() => {
+    input = season_file("a.csv").replace("1,2:00,", "1,3:00,Elks,free_throw,Park,missed\n1,2:00,")
+    run = run_command("--season --clean -", input)
+    expect run.exit_code == 1 and run.stdout.starts_with("Games\n-: Owls 5, Elks 2\n")
+    expect squeezed(run.stdout).has("1 0 10:00 5 2 +3 Total") and not run.stdout.contains("Below")
+  })
+}
+
+test "a season's options need --season" with scenarios {
+  with_tool(() => {
+    expect run_command("--clean game.csv")
+      == CommandResult { exit_code: 2, stderr: "plusminus: --clean needs --season (see --help)\n" }
   })
 }

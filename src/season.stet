@@ -25,8 +25,10 @@ pub fn has_problems(entries: [Entry]) -> Bool {
   entries.any(entry => not entry.findings.is_empty())
 }
 
-pub fn counted_sides(entries: [Entry]) -> List<Side> {
-  entries.flat_map(entry => Team.all.map(team => copy entry.sides.of(team)))
+pub fn counted_sides(entries: [Entry], only_clean: Bool) -> List<Side> {
+  entries
+    .flat_map(entry => Team.all.map(team => copy entry.sides.of(team)))
+    .filter(side => not side.is_left_out(only_clean))
 }
 
 pub data Row {

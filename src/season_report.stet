@@ -1,11 +1,12 @@
 // Lays out a season's report.
 import printf
+import ./game { Team }
 import ./report
 import ./season { Entry, Row, TeamSeason }
 
-pub fn text(entries: [Entry], teams: [TeamSeason]) -> Text {
-  var sections: List<Text> = [games_section(entries)]
-  if season.has_problems(entries) { sections.push(problems_section(entries)) }
+pub fn text(entries: [Entry], teams: [TeamSeason], only_clean: Bool) -> Text {
+  var sections: List<Text> = [games_section(entries, only_clean)]
+  if season.has_problems(entries) { sections.push(problems_section(entries, only_clean)) }
   for team in teams {
     name = printf.replace_control_chars(team.name)
     players = team.rows.filter(row => row.subject.kind == :player)
@@ -21,12 +22,18 @@ fn line_about(entry: Entry, text: Str) -> Text {
   printf.replace_control_chars("{entry.log}: {text}") + "\n"
 }
 
-fn games_section(entries: [Entry]) -> Text {
-  lines = entries.map(entry => line_about(entry, report.score(entry.names, entry.final)))
+fn games_section(entries: [Entry], only_clean: Bool) -> Text {
+  lines = entries.map(entry => {
+    left_out = Team.all.filter(team => entry.sides.of(team).is_left_out(only_clean))
+    names = left_out.map(team => copy entry.names.of(team)).join(" and ")
+    note = if left_out.is_empty() { "" } else { " (left out for {names})" }
+    line_about(entry, report.score(entry.names, entry.final) + note)
+  })
+
   "Games\n{lines.join("")}"
 }
 
-fn problems_section(entries: [Entry]) -> Text {
+fn problems_section(entries: [Entry], only_clean: Bool) -> Text {
   var section = "Problems in the logs\n"
   for entry in entries {
     for line in report.problems(entry.names, entry.findings) {
@@ -34,9 +41,12 @@ fn problems_section(entries: [Entry]) -> Text {
     }
   }
 
-  section.add(
-    "Below, Doubt counts the games whose problems may have changed a row, and ? marks that row.\n"
-  )
+  if not only_clean {
+    section.add(
+      "Below, Doubt counts the games whose problems may have changed a row, and ? marks that row.\n"
+    )
+  }
+
   section
 }
 

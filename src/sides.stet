@@ -51,6 +51,9 @@ fn Side.of(
   Side { team: game.names.of(team), figures, spellings, doubts: Doubts.of(game, analysis, team) }
 }
 
+// Whether `--clean` leaves this game out of the team's tables.
+pub fn Side.is_left_out(self, only_clean: Bool) -> Bool { only_clean and not @doubts.is_empty() }
+
 // Whether the game's report would mark this row, whether or not it has it.
 pub fn Side.marks(self, subject: Subject) -> Bool {
   match subject.kind {

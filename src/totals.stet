@@ -329,6 +329,9 @@ pub fn Doubts.of(game: Game, analysis: Analysis, team: Team) -> Doubts {
   }
 }
 
+// The points are certain, and every five is established.
+pub fn Doubts.is_empty(self) -> Bool { @are_points_certain and @gaps.is_empty() }
+
 pub fn Doubts.marks_player(self, player: Player) -> Bool {
   claim every game: Game, analysis: Analysis, team: Team {
     if @are_of(game, analysis, team) { result == is_player_in_doubt(player, game, analysis, team) }
