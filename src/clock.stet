@@ -22,13 +22,24 @@ fn below(digits: Str, limit: Int) -> Int? {
 pub fn show(tenths: Int) -> Text {
   require tenths >= 0
 
-  whole = "{tenths / 600}:{(tenths / 10 % 60).zero_pad(2)}"
-  if tenths % 10 == 0 { whole } else { "{whole}.{tenths % 10}" }
+  "{tenths / 600}:{(tenths / 10 % 60).zero_pad(2)}{fraction(tenths)}"
+}
+
+// The same, with no minutes.
+pub fn show_seconds(tenths: Int) -> Text {
+  require tenths >= 0
+
+  "{tenths / 10}{fraction(tenths)}"
+}
+
+fn fraction(tenths: Int) -> Text {
+  if tenths % 10 == 0 { "" } else { ".{tenths % 10}" }
 }
 
 expect parse("12:00") == 7200
 expect parse("00:03.4") == 34
 expect show(31_805) == "53:00.5"
+expect [0, 4, 6030, 6034].map(it => show_seconds(it)) == ["0", "0.4", "603", "603.4"]
 
 test "what isn't a clock is refused" {
   text = each("", "12", ":30", "1:5", "1:60", "-1:00", "100:00", "1:00.", "1:00.25", "12:00:00")

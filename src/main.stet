@@ -14,7 +14,8 @@ data Options {
   logs: List<cli.FileOrDash>,  // the play-by-play, or - for standard input
   season: Bool,                // add up one or more logs
   clean: Bool,                 // with --season, leave out a team's games that are in doubt
-} where season or not clean, "--clean needs --season"
+  csv: Bool,                   // with --season, print the rows as CSV
+} where season or not (clean or csv), "--clean and --csv need --season"
 
 Options is cli.Cli { logs as "LOG" }
 
@@ -103,9 +104,20 @@ fn run_season(options: Options) -> u8 {
   if exit_code != 0 { return exit_code }
 
   teams = season.add_up(season.counted_sides(entries, options.clean))
-  io.write_stdout(season_report.text(entries, teams, options.clean)) catch e {
-    return report_error(3, "the output is incomplete: {e}")
+  output = if options.csv {
+    season_report.spreadsheet(teams)
+  } else {
+    season_report.text(entries, teams, options.clean)
   }
 
-  if season.has_problems(entries) { 1 } else { 0 }
+  io.write_stdout(output) catch e { return report_error(3, "the output is incomplete: {e}") }
+  if not season.has_problems(entries) { return 0 }
+
+  // The CSV has no place for the problems, but the report isn't whole without them.
+  if options.csv
+      and Stderr.write(season_report.games_and_problems(entries, options.clean)) is not :done {
+    return 3
+  }
+
+  1
 }

@@ -210,8 +210,8 @@ test "no name in a season can send codes to the terminal" with scenarios {
       "\u{1b}c",
       flawed.replace("Owls", "O\u{1b}[2J").replace("Adams", "\u{1b}c"),
     )
-    run = run_command("--season '\u{1b}c'")
-    expect run.exit_code == 1 and not run.stdout.has(0x1b)
+    run = run_command("--season {each("", "--csv")} '\u{1b}c'")
+    expect run.exit_code == 1 and not (run.stdout + run.stderr).has(0x1b)
   })
 }
 
@@ -254,7 +254,55 @@ test "--clean counts a game whose problem puts nothing in doubt" with scenarios 
 
 test "a season's options need --season" with scenarios {
   with_tool(() => {
-    expect run_command("--clean game.csv")
-      == CommandResult { exit_code: 2, stderr: "plusminus: --clean needs --season (see --help)\n" }
+    expect run_command("{each("--clean", "--csv")} game.csv") == CommandResult {
+      exit_code: 2,
+      stderr: "plusminus: --clean and --csv need --season (see --help)\n",
+    }
+  })
+}
+
+test "--csv prints only the rows, and any problems go to standard error" with scenarios {
+  with_season(() => {
+    expect run_command("--season --csv a.csv lone.csv") == CommandResult {
+      exit_code: 1,
+      stdout: season_file("spreadsheet.txt"),
+      stderr: """
+        Games
+        a.csv: Owls 5, Elks 2
+        lone.csv: Owls 2, Hawks 3
+
+        Problems in the logs
+        lone.csv: line 2: Hawks: the log shows none of the five who opened period 1
+        Below, Doubt counts the games whose problems may have changed a row, and ? marks that row.
+
+        """,
+    }
+
+    sound = run_command("--season --csv a.csv")
+    expect sound.exit_code == 0 and sound.stderr == ""
+  })
+}
+
+test "--csv prints its header when no game is counted" with scenarios {
+  with_season(() => {
+    run = run_command("--season --clean --csv stray.csv")
+    expect run.exit_code == 1 and run.stdout.lines() == [season_file("spreadsheet.txt").lines()[0]]
+    expect run.stderr.starts_with("Games\nstray.csv: Owls 0, Elks 1 (left out for Owls and Elks)\n")
+  })
+}
+
+test "--csv quotes a name only if it has a comma, a quote or a line break" with scenarios {
+  with_season(() => {
+    cell = each(
+      "\"Al \"\"Ace\"\" Lee\"",
+      "\"Al\nLee\"",
+      "\"Al\rLee\"",
+      "\"Lee, Al\"",
+      "Al\tO'Lee",
+      "=Lee",
+    )
+    input = season_file("a.csv").replace("Flynn", cell).replace("Owls", cell)
+    expect run_command("--season --csv -", input).stdout
+      .contains("\n{cell},player,1,0,360,0,2,-2,{cell},,,,\n")
   })
 }

@@ -1,12 +1,15 @@
-// Lays out a season's report.
+// Lays out a season's report, for a person or as CSV.
+import csv
 import printf
+import unicode
+import ./clock
+import ./court { team_size }
 import ./game { Team }
 import ./report
 import ./season { Entry, Row, TeamSeason }
 
 pub fn text(entries: [Entry], teams: [TeamSeason], only_clean: Bool) -> Text {
-  var sections: List<Text> = [games_section(entries, only_clean)]
-  if season.has_problems(entries) { sections.push(problems_section(entries, only_clean)) }
+  var sections: List<Text> = [games_and_problems(entries, only_clean)]
   for team in teams {
     name = printf.replace_control_chars(team.name)
     players = team.rows.filter(row => row.subject.kind == :player)
@@ -16,6 +19,54 @@ pub fn text(entries: [Entry], teams: [TeamSeason], only_clean: Bool) -> Text {
   }
 
   sections.join("\n")
+}
+
+pub fn games_and_problems(entries: [Entry], only_clean: Bool) -> Text {
+  games = games_section(entries, only_clean)
+  if season.has_problems(entries) {
+    "{games}\n{problems_section(entries, only_clean)}"
+  } else {
+    games
+  }
+}
+
+pub fn spreadsheet(teams: [TeamSeason]) -> Text {
+  var output =
+    "team,kind,games,doubt,seconds,for,against,plus_minus,player1,player2,player3,player4,player5\n"
+  for team in teams {
+    for row in team.rows {
+      figures: List<Text> = [
+        row.subject.kind.name,
+        "{row.games}",
+        "{row.doubt}",
+        clock.show_seconds(row.tally.time),
+        "{row.tally.scored}",
+        "{row.tally.allowed}",
+        "{row.tally.plus_minus()}",
+      ]
+      var players = row.players.map(name => name_cell(name))
+      players.grow_to(team_size, "")
+      csv.add_exact_row(
+        edit output,
+        [name_cell(team.name)] + figures + players,
+        ',',
+        line_ending: :lf,
+      )
+    }
+  }
+
+  output
+}
+
+// A CSV may go to a terminal too, but unlike a table it can hold a tab or a line break.
+fn name_cell(name: Str) -> Text {
+  var cell = ""
+  for c in name.chars {
+    is_code = unicode.category(c) == :control and c is not '\t' | '\n' | '\r'
+    cell.push_char(if is_code { '\u{fffd}' } else { c })
+  }
+
+  cell
 }
 
 fn line_about(entry: Entry, text: Str) -> Text {

@@ -41,6 +41,16 @@ mkfifo pipe
 expect_exit 3 sh -c '"$PROGRAM" game.csv 3<> pipe > pipe 3<&-'
 expect_text err 'the output is incomplete'
 
+# Nor may a season's, or the problems that go beside its CSV.
+expect_exit 3 sh -c '"$PROGRAM" --season game.csv > /dev/full'
+expect_exit 3 sh -c '"$PROGRAM" --season --csv game.csv 3<> pipe > pipe 3<&-'
+expect_exit 3 sh -c '"$PROGRAM" --season --csv game.csv 2> /dev/full'
+expect_exit 3 sh -c '"$PROGRAM" --season --csv game.csv 3<> pipe 2> pipe 3<&-'
+
+# Standard input can't stand for two games.
+expect_exit 2 "$PROGRAM" --season - - < game.csv
+expect_exit 2 sh -c 'cat game.csv | "$PROGRAM" --season - -'
+
 expect_exit 2 "$PROGRAM"
 expect_text err LOG
 
