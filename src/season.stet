@@ -1,7 +1,7 @@
 // Adds up many games for each team.
 import ./analysis { analyze }
 import ./findings { Finding }
-import ./game { FinalScore, Game, PerTeam, Player, Team }
+import ./game { FinalScore, Game, PerTeam, Player, Team, is_whole_game }
 import ./names
 import ./sides { NameKey, Side, Subject }
 import ./totals { Tally }
@@ -16,6 +16,8 @@ pub data Entry {
 }
 
 pub fn Entry.of(log: Str, game: Game) -> Entry {
+  proved require is_whole_game(game.plays)
+
   // The sides go by keys, but a problem has to name players as its own log spells them.
   findings = analyze(game).findings
   Entry { log, names: game.names, final: game.final, findings, sides: sides.of(game) }

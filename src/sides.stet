@@ -1,6 +1,6 @@
 // One team's part in one game, in terms that match from log to log.
 import ./analysis { Analysis, analyze }
-import ./game { Action, Game, PerTeam, Play, Player, Team }
+import ./game { Action, Game, PerTeam, Play, Player, Team, is_whole_game }
 import ./names
 import ./totals { Doubts, Tally }
 
@@ -23,6 +23,8 @@ pub type Side {
 }
 
 pub fn of(game: Game) -> PerTeam<Side> {
+  proved require is_whole_game(game.plays)
+
   keyed = Game { ..game, plays: game.plays.map(play => with_keys(play)) }
   analysis = analyze(keyed)
   PerTeam {
