@@ -2,7 +2,10 @@
 import ./analysis { Analysis, analyze }
 import ./game { Action, Game, PerTeam, Play, Player, Team, is_whole_game }
 import ./names
-import ./totals { Doubts, Tally }
+import ./stints { points_in }
+import ./totals {
+  Doubts, Tally, Total, Totals, is_lineup_in_doubt, is_player_in_doubt, is_tally_of,
+}
 
 // A name's `names.key`, which is the same however a log spells it.
 pub type NameKey = Text
@@ -20,12 +23,63 @@ pub type Side {
   pub readonly figures: List<Figure>,  // The rows that the game's own report has for the team.
   pub readonly spellings: Map<NameKey, Player>,  // Of the players who have a row.
   doubts: Doubts,
+  pub readonly final_margin: Int,
+}
+  // The lineups, with the unestablished fives, add up to the total. Unless that's marked, it's the
+  // final margin.
+  claim lineups_margin(@figures) == total_margin(@figures)
+  claim not @doubts.are_points_certain or total_margin(@figures) == @final_margin
+
+pub spec fn lineups_margin(figures: [Figure]) -> Int {
+  figures.sum(it => if it.subject.kind is :lineup | :unestablished { it.tally.margin() } else { 0 })
+}
+
+pub spec fn total_margin(figures: [Figure]) -> Int {
+  figures.sum(it => if it.subject == (Subject { kind: :total }) { it.tally.margin() } else { 0 })
+}
+
+// The game's own report has this row, with this tally.
+spec fn is_listed(figure: Figure, own: Totals, analysis: Analysis, team: Team) -> Bool {
+  players = figure.subject.players
+  match figure.subject.kind {
+    :player => any total in own.players { total.players == players and total.tally == figure.tally }
+    :lineup => any total in own.lineups { total.players == players and total.tally == figure.tally }
+    :unestablished => players.is_empty() and own.unestablished == figure.tally
+    :total => players.is_empty() and is_tally_of(figure.tally, analysis.stints, team, [])
+  }
+}
+
+spec fn times_listed(subject: Subject, own: Totals) -> Int {
+  match subject.kind {
+    :player => own.players.count(total => total.players == subject.players)
+    :lineup => own.lineups.count(total => total.players == subject.players)
+    :unestablished => Int(subject.players.is_empty() and own.unestablished is not none)
+    :total => Int(subject.players.is_empty())
+  }
+}
+
+// It has each row of the game's own report, and no other, and it has that game's doubts.
+spec fn Side.is_of(self, game: Game, analysis: Analysis, own: Totals, team: Team) -> Bool {
+  (every figure in @figures { is_listed(figure, own, analysis, team) })
+    and (every subject: Subject {
+      @figures.count(it => it.subject == subject) == times_listed(subject, own)
+    })
+    and @doubts.are_of(game, analysis, team)
+    and @final_margin == game.final.of(team).points - game.final.of(team.opponent()).points
 }
 
 pub fn of(game: Game) -> PerTeam<Side> {
   proved require is_whole_game(game.plays)
 
-  keyed = Game { ..game, plays: game.plays.map(play => with_keys(play)) }
+  claim every team: Team {
+    if by_keys(game) returns keyed
+        and analyze(keyed) returns found
+        and totals.add_up(keyed, found, team) returns own {
+      result.of(team).is_of(keyed, found, own, team)
+    }
+  }
+
+  keyed = by_keys(game)
   analysis = analyze(keyed)
   PerTeam {
     first: Side.of(keyed, analysis, :first, spellings_in(game.plays, :first)),
@@ -39,6 +93,15 @@ fn Side.of(
   team: Team,
   take spellings: Map<NameKey, Player>,
 ) -> Side {
+  proved require every scorer: Team {
+    not analysis.are_points_certain
+      or points_in(analysis.stints, scorer) == game.final.of(scorer).points
+  }
+
+  claim if totals.add_up(game, analysis, team) returns listed {
+    result.is_of(game, analysis, listed, team)
+  }
+
   own = totals.add_up(game, analysis, team)
   var figures = figures_of(:player, own.players) + figures_of(:lineup, own.lineups)
   if own.unestablished is some(tally) {
@@ -50,14 +113,44 @@ fn Side.of(
     tally: totals.tally_all(analysis.stints, team),
   })
 
-  Side { team: game.names.of(team), figures, spellings, doubts: Doubts.of(game, analysis, team) }
+  final_margin = game.final.of(team).points - game.final.of(team.opponent()).points
+  Side {
+    team: game.names.of(team),
+    figures,
+    spellings,
+    doubts: Doubts.of(game, analysis, team),
+    final_margin,
+  }
 }
 
 // Whether `--clean` leaves this game out of the team's tables.
-pub fn Side.is_left_out(self, only_clean: Bool) -> Bool { only_clean and not @doubts.is_empty() }
+pub fn Side.is_left_out(self, only_clean: Bool) -> Bool {
+  claim every game: Game, analysis: Analysis, team: Team {
+    if @doubts.are_of(game, analysis, team) {
+      result
+        == (only_clean
+          and (not analysis.are_points_certain
+            or any stint in analysis.stints { not stint.fives.of(team).is_complete() }))
+    }
+  }
+
+  only_clean and not @doubts.is_empty()
+}
 
 // Whether the game's report would mark this row, whether or not it has it.
 pub fn Side.marks(self, subject: Subject) -> Bool {
+  claim every game: Game, analysis: Analysis, team: Team {
+    if @doubts.are_of(game, analysis, team) {
+      result == match subject.kind {
+        :player => any player in subject.players {
+          is_player_in_doubt(player, game, analysis, team)
+        }
+        :lineup => is_lineup_in_doubt(subject.players, game, analysis, team)
+        :unestablished | :total => not analysis.are_points_certain
+      }
+    }
+  }
+
   match subject.kind {
     :player => subject.players.any(player => @doubts.marks_player(player))
     :lineup => @doubts.marks_lineup(subject.players)
@@ -65,8 +158,30 @@ pub fn Side.marks(self, subject: Subject) -> Bool {
   }
 }
 
-fn figures_of(kind: Kind, listed: [totals.Total]) -> List<Figure> {
+fn figures_of(kind: Kind, listed: [Total]) -> List<Figure> {
+  claim every subject: Subject {
+    result.count(it => it.subject == subject)
+      == if subject.kind == kind {
+        listed.count(total => total.players == subject.players)
+      } else {
+        0
+      }
+  }
+
+  claim if kind == :player { lineups_margin(result) == 0 and total_margin(result) == 0 }
+  claim if kind == :lineup {
+    lineups_margin(result) == listed.sum(total => total.tally.margin())
+      and total_margin(result) == 0
+  }
+
   listed.map(it => Figure { subject: Subject { kind, players: it.players }, tally: it.tally })
+}
+
+fn by_keys(game: Game) -> Game {
+  claim if is_whole_game(game.plays) { is_whole_game(result.plays) }
+  claim result.final == game.final
+
+  Game { ..game, plays: game.plays.map(play => with_keys(play)) }
 }
 
 fn with_keys(play: Play) -> Play {

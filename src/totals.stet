@@ -48,17 +48,17 @@ type Roster = Map<Player, Set<Int>>
 // names them.
 pub type Doubts { pub readonly are_points_certain: Bool, gaps: List<Gap>, roster: Roster }
 
-spec fn Tally.margin(self) -> Int { @scored - @allowed }
+pub spec fn Tally.margin(self) -> Int { @scored - @allowed }
 
 spec fn has_a_stint(lineup: [Player], stints: [Stint], team: Team) -> Bool {
   is_lineup(lineup) and any stint in stints { stint.fives.of(team).has_all(lineup) }
 }
 
-spec fn margin_in(stints: [Stint], team: Team) -> Int {
+pub spec fn margin_in(stints: [Stint], team: Team) -> Int {
   points_in(stints, team) - points_in(stints, team.opponent())
 }
 
-spec fn is_tally_of(tally: Tally, stints: [Stint], team: Team, group: [Player]) -> Bool {
+pub spec fn is_tally_of(tally: Tally, stints: [Stint], team: Team, group: [Player]) -> Bool {
   tally.time == time_with(stints, team, group)
     and tally.scored == points_with(stints, team, group, team)
     and tally.allowed == points_with(stints, team, group, team.opponent())
