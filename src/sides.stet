@@ -20,6 +20,7 @@ pub data Figure { subject: Subject, tally: Tally }
 
 pub type Side {
   pub readonly team: Text,
+  pub readonly team_key: NameKey,
   pub readonly figures: List<Figure>,  // The rows that the game's own report has for the team.
   pub readonly spellings: Map<NameKey, Player>,  // Of the players who have a row.
   doubts: Doubts,
@@ -116,6 +117,7 @@ fn Side.of(
   final_margin = game.final.of(team).points - game.final.of(team.opponent()).points
   Side {
     team: game.names.of(team),
+    team_key: names.key(game.names.of(team)),
     figures,
     spellings,
     doubts: Doubts.of(game, analysis, team),
