@@ -26,7 +26,9 @@ fn report_error(exit_code: u8, message: Str) -> u8 {
 fn report_usage(message: LogLine) -> u8 { cli.report(cli.invalid("plusminus", message)) }
 
 fn main() -> u8 {
-  // What's claimed of these two's exit codes holds for the command.
+  // What's claimed of these two holds for the command.
+  claim never uses log.read except [run_game, run_season]
+  claim never uses io.write_stdout except [run_game, run_season]
   claim every run_game(_) returned code { result == code }
   claim every run_season(_) returned code { result == code }
 
@@ -78,9 +80,40 @@ fn run_game(file: cli.FileOrDash) -> u8 {
 }
 
 fn run_season(options: Options) -> u8 {
+  // Nothing is added up unless every log is, and that sum is the one that's reported.
+  claim before season.counted_sides(all, only_clean) {
+    all.size == options.logs.size and only_clean == options.clean
+  }
+
+  claim before season.add_up(counted) {
+    any season.counted_sides(_, _) returned chosen { identical(counted, chosen) }
+  }
+
+  claim before season_report.text(_, shown, _) {
+    any season.add_up(_) returned sums { identical(shown, sums) }
+  }
+
+  claim before season_report.spreadsheet(shown) {
+    any season.add_up(_) returned sums { identical(shown, sums) }
+  }
+
+  claim before io.write_stdout(written) {
+    (any season_report.text(_, _, _) returned text { written == text.bytes })
+      or any season_report.spreadsheet(_) returned text { written == text.bytes }
+  }
+
+  // It exits with 2 exactly when it writes no report, and with 0 only if that's whole and no log
+  // has problems.
+  claim (result == 2) == (io.write_stdout never called)
+  claim every season.counted_sides(all, _) returned _ {
+    (result == 0) == (io.write_stdout returned _ and all.all(entry => entry.findings.is_empty()))
+  }
+
   var entries = List<Entry>(), exit_code: u8 = 0
   var seen = Map<List<u8>, Text>()  // The name of each log that's been read, by its bytes.
-  for file in options.logs {
+  for done, file in options.logs {
+    invariant exit_code == 2 or (exit_code == 0 and entries.size == done)
+
     bytes = io.reader_or_stdin(file.path()).read_all() catch e {
       exit_code = report_error(2, "{e}")
       continue

@@ -18,6 +18,8 @@ pub data Entry {
 
 pub fn Entry.of(log: Str, game: Game) -> Entry {
   proved require is_whole_game(game.plays)
+  claim if sides.of(game) returns both { identical(result.sides, both) }
+  claim if analyze(game) returns found { identical(result.findings, found.findings) }
 
   // The sides go by keys, but a problem has to name players as its own log spells them.
   findings = analyze(game).findings
@@ -29,6 +31,13 @@ pub fn has_problems(entries: [Entry]) -> Bool {
 }
 
 pub fn counted_sides(entries: [Entry], only_clean: Bool) -> List<Side> {
+  claim identical(
+    result,
+    entries
+      .flat_map(entry => [entry.sides.first, entry.sides.second])
+      .filter(side => not side.is_left_out(only_clean)),
+  )
+
   entries
     .flat_map(entry => Team.all.map(team => copy entry.sides.of(team)))
     .filter(side => not side.is_left_out(only_clean))
