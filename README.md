@@ -1,7 +1,7 @@
 # plusminus
 
 Rebuilds who was on the court from a basketball game's play-by-play, and reports each stint and the
-plus-minus of every player and lineup.
+plus-minus of every player and lineup. It can also [add up a season](#a-season).
 
     stet build                    # writes tmp/main
     tmp/main examples/game.csv    # or - for standard input
@@ -83,6 +83,41 @@ A mistake that leaves a consistent log can't be noticed, such as a missing subst
 incoming player does nothing for the rest of the period, or a misspelled name in a period that shows
 only four other openers.
 
+## A season
+
+    tmp/main --season [--clean] [--csv] LOG...
+
+This works out each log as above, and adds the games up for each team. A league's 1,230 games take a
+few seconds. [examples/season/gap.txt](examples/season/gap.txt) is the report of two logs. It lists
+each game with its score, then any problems, and then each team's players and lineups, beginning
+with the team that has the most games.
+
+    Owls lineups
+    Games  Doubt   Time  For  Against  +/-   Lineup
+        1      1   4:00    5        0   +5?  Adams / Baker / Chen / Diaz / Evans
+        1      1   6:00    0        2   -2?  Adams / Chen / Diaz / Evans / Flynn
+        1      0  10:00    2        3   -1   (five not established)
+        2      0  20:00    7        5   +2   Total
+
+- **Games** counts those whose own report has the row. Time, For and Against are their sums.
+- **Doubt** counts the team's games that would mark the row, whether or not they list it. So a player
+  whom a game never names is in doubt if they could fill its gap. A game's points are in doubt if its
+  plays miss the final score or a made free throw has no foul. That counts against every row of both
+  teams, and is all that counts against the last two. A row has `?` unless its Doubt is 0.
+- **Names** match across logs as they do within one, and are spelled as in the first counted game
+  that lists them. **Two teammates, or two teams, need different names all season,** or they're added
+  up as one. One name in two teams is two players.
+- **`--clean`** leaves a game out of a team's tables if its points are in doubt, or any of that team's
+  fives isn't established. The list of games says so, and it can still count for the opponent.
+- **`--csv`** prints the same rows as one CSV, [like this](examples/season/spreadsheet.txt). A row's
+  kind is `player`, `lineup`, `unestablished` or `total`, and `doubt` takes the place of `?`. If there
+  are problems, the games and the problems go to standard error. Names aren't escaped, so a
+  spreadsheet may take one that starts with `=` for a formula.
+
+It exits with 1 if any log has problems, even one that's left out. If any can't be read, or two have
+the same bytes, it names each of them, prints no report and exits with 2. **An edited copy of a log
+isn't noticed,** even if only its line endings differ, so its game counts twice.
+
 ## What's proved, and what's tested
 
 The proofs begin with the plays that have been read, and end with the stints, totals and problems
@@ -119,6 +154,21 @@ that the report is laid out from. They cover any run that finishes. Proved:
   analyzed, and the report is laid out from that analysis. The exit code is then 3 if the report can't
   be written, and otherwise 1 or 0 by whether there are problems.
 
+For a season, the proofs take each game with its names replaced by the keys that they match by:
+
+- **Sums.** Each team has one row for each row that any of its counted games has. Its Games, Time, For
+  and Against are the sums of those games' own. None of those, nor its Doubt, depends on the order of
+  the games.
+- **Doubt.** A row's Doubt is how many of the team's counted games would mark it by the rule above,
+  whether or not they list it. So it's 0 only if none would.
+- **The Total.** The plus-minus of a team's lineups, with "(five not established)", adds up to its
+  Total's. If that has no Doubt, it's the sum of the team's final margins.
+- **Counted games.** Every game counts for both teams, except that `--clean` leaves it out for a team
+  exactly when its points are in doubt or one of that team's fives isn't established.
+- **Exit codes.** Nothing is added up unless there's a game for every log, and the report is laid out
+  from that sum. It exits with 2 exactly when it doesn't try to print a report, and with 0 exactly when
+  it prints one and no log has problems.
+
 Only tested:
 
 - Reading rows into plays: which events show a player on the court, what counts as a name, the
@@ -132,7 +182,12 @@ Only tested:
   problems' words.
 - The order of totals that tie on both plus-minus and time.
 - The printed report, including the marks on its stints and on "(five not established)".
+- In a season: that names match across logs, and that putting their keys in their place changes no
+  game's figures. Also spellings, the order of teams and rows, that the lineups' Time, For and Against
+  add up to the Total's, which logs are refused, exit codes 1 and 3, and the printed report and CSV,
+  including the `?`.
 - That no log crashes it. Indexes and sums that aren't proved safe are checked as it runs.
 
 The tests compare whole reports with simulated games whose true lineups are known, and compare the
-players named and the marks with a search through every possible opening five.
+players named and the marks with a search through every possible opening five. Random seasons are
+compared with a plain sum of their games' own totals.
