@@ -210,8 +210,6 @@ pub proof fn order_changes_no_figure(counted: [Side], reordered: [Side], key: Na
   claim is_row_of(row, games_of(counted, key)) == is_row_of(row, games_of(reordered, key))
   claim in_games(games_of(counted, key), row.subject, :games)
     == in_games(games_of(reordered, key), row.subject, :games)
-
-  permutation_filter(counted, reordered, side => side.team_key == key)
 }
 
 // One game's doubt is never lost among the others.
