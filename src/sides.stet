@@ -66,6 +66,7 @@ spec fn Side.is_of(self, game: Game, analysis: Analysis, own: Totals, team: Team
       @figures.count(it => it.subject == subject) == times_listed(subject, own)
     })
     and @doubts.are_of(game, analysis, team)
+    and @team == game.names.of(team)
     and @final_margin == game.final.of(team).points - game.final.of(team.opponent()).points
 }
 
@@ -181,7 +182,7 @@ fn figures_of(kind: Kind, listed: [Total]) -> List<Figure> {
 
 fn by_keys(game: Game) -> Game {
   claim if is_whole_game(game.plays) { is_whole_game(result.plays) }
-  claim result.final == game.final
+  claim result.names == game.names and result.final == game.final
 
   Game { ..game, plays: game.plays.map(play => with_keys(play)) }
 }

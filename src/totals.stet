@@ -54,7 +54,7 @@ spec fn has_a_stint(lineup: [Player], stints: [Stint], team: Team) -> Bool {
   is_lineup(lineup) and any stint in stints { stint.fives.of(team).has_all(lineup) }
 }
 
-pub spec fn margin_in(stints: [Stint], team: Team) -> Int {
+spec fn margin_in(stints: [Stint], team: Team) -> Int {
   points_in(stints, team) - points_in(stints, team.opponent())
 }
 
