@@ -1,9 +1,12 @@
 # Notes
 
 ## Open questions about the spec
-- **Should `--csv` guard against a name that a spreadsheet would run, such as `=1+1`?** We say no,
-  since the usual guard, a leading `'`, changes the name for every other reader. Import the CSV's
-  names as text if the logs aren't trusted.
+- **What if one log has OLD and NEW on the court together, or one of them on after the other's
+  ejection?** Adding their figures would count that time twice, or show an ejected player, against
+  rules 3 to 5. So we list it as a problem with its line. The player counts once in such a stint, or
+  not at all after the ejection, and its five isn't established. Teammates keep their figures, but
+  the game counts in the Doubt of all that team's players and lineups, and `--clean` leaves it out.
+  The other choice was to refuse the season, which would take away the other teams' tables too.
 
 ## Rules that must always hold
 1. A team's stints add up to the game's final margin, or the report says that the log doesn't.
@@ -19,6 +22,9 @@
 8. If any counted game leaves a figure in doubt, it's marked.
 9. A team's lineups for a season, with "(five not established)", add up to its Total. Unless marked,
    that's the sum of its final margins.
+10. No row of a team's tables shows a name that `--rename` gives as an OLD for that team.
+11. A renaming changes no other team's tables, even one with a player of the same name.
+12. Without `--rename`, every answer is as if there were no such option.
 
 ## Other rules
 - Names of teams and players match whatever their case, width, invisible characters, or kind of
@@ -56,3 +62,15 @@
   be read are each refused for that.
 - A name can't send codes to the terminal, so its control characters are shown as `�`. The CSV keeps
   tabs and line breaks.
+- `--csv` doesn't guard against a name that a spreadsheet would run, such as `=1+1`, since a guard
+  would change the name for every other reader.
+- `--rename` applies once a log has been worked out, so it mends none of that log's problems, even a
+  dispute that comes from two spellings.
+- A game that has both OLD and NEW counts once in Games. A substitution of one for the other is no
+  problem, and their figures are added.
+- A `--rename` whose OLD and NEW match, such as `Owls:adams=Adams`, has a name that's both, and one
+  that's repeated has an OLD twice. Both are refused.
+- Only the first faulty `--rename` is quoted, and no log is read. Of two that conflict, it's the later.
+- NEW is spelled as its `--rename` has it even if no log has OLD.
+- Where `--rename` contradicts a log, only each period's first such stint is reported, at the row that
+  brought the player in, or the period's `start` for an opener.
