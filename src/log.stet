@@ -1,6 +1,5 @@
 // Reads the CSV play-by-play that README.md describes.
 import csv
-import unicode
 import ./clock
 import ./game {
   Action, FinalScore, FoulKind, Game, PerTeam, Play, Player, Team, is_in_order, is_whole_game,
@@ -99,8 +98,7 @@ fn check_quotes(reader: csv.Reader) {
 }
 
 fn cell(reader: csv.Reader, column: Str) -> Str {
-  text = reader.get(column) else panic("the header was checked")
-  unicode.trim_where(text, c => c.is_space() or unicode.is_default_ignorable(c))
+  names.trim(reader.get(column) else panic("the header was checked"))
 }
 
 fn parse_row(reader: csv.Reader) -> Row {

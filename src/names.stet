@@ -1,7 +1,15 @@
 // What counts as a name, and as the same name. A slip in either could hide a gap in a five.
 import unicode
 
+// A name's `key`, which is the same however it's typed.
+pub type NameKey = Text
+
 const stand_ins: List<Text> = ["team", "unknown", "none", "null", "n/a"]
+
+// Drops the spaces and invisible characters around the text.
+pub fn trim(text: Str) -> Str {
+  unicode.trim_where(text, c => c.is_space() or unicode.is_default_ignorable(c))
+}
 
 // False for what logs write where they have no player, such as "?", "-" or "TEAM".
 pub fn is_name(text: Str) -> Bool {
@@ -16,7 +24,7 @@ fn is_letter_or_digit(c: Char) -> Bool {
 }
 
 // It's the same for each way of typing a name. Accents and punctuation still tell names apart.
-pub fn key(name: Str) -> Text {
+pub fn key(name: Str) -> NameKey {
   var plain = ""
   for c in unicode.nfkd(name).chars {
     if not is_unseen(c) { plain.push_char(usual_form(c)) }

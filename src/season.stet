@@ -4,7 +4,8 @@ part proofs/season
 import ./analysis { analyze }
 import ./findings { Finding }
 import ./game { FinalScore, Game, PerTeam, Player, Team, is_whole_game }
-import ./sides { Figure, NameKey, Side, Subject, lineups_margin, total_margin }
+import ./names { NameKey }
+import ./sides { Figure, Side, Subject, lineups_margin, total_margin }
 import ./totals { Tally }
 
 // What a season keeps of one log.

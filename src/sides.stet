@@ -1,14 +1,11 @@
 // One team's part in one game, in terms that match from log to log.
 import ./analysis { Analysis, analyze }
 import ./game { Action, Game, PerTeam, Play, Player, Team, is_whole_game }
-import ./names
+import ./names { NameKey }
 import ./stints { points_in }
 import ./totals {
   Doubts, Tally, Total, Totals, is_lineup_in_doubt, is_player_in_doubt, is_tally_of,
 }
-
-// A name's `names.key`, which is the same however a log spells it.
-pub type NameKey = Text
 
 // The kinds of row in a team's tables, in their order.
 pub type Kind = player | lineup | unestablished | total
