@@ -69,6 +69,17 @@ pub fn Play.points(self, team: Team) -> Int {
 
 pub fn Play.score(self) -> Score { PerTeam { first: @points(:first), second: @points(:second) } }
 
+// The same play, with each player's name replaced.
+pub fn Play.with_names(self, replaced: fn(Player) -> Player) -> Play {
+  action: Action = match @action {
+    :substitution(enters) => :substitution(replaced(enters))
+    :ejection(ejected) => :ejection(replaced(ejected))
+    :basket(_) | :free_throw(_, _) | :foul(_, _) | :other => @action
+  }
+
+  Play { ..self, player: @player.map(name => replaced(name)), action }
+}
+
 // Whether this play can only have happened with the player on the court.
 pub fn Play.needs(self, team: Team, player: Player) -> Bool { @team == team and @player == player }
 

@@ -1,7 +1,9 @@
 // One team's part in one game, in terms that match from log to log.
 import ./analysis { Analysis, analyze }
-import ./game { Action, Game, PerTeam, Play, Player, Team, is_whole_game }
+import ./game { Game, PerTeam, Play, Player, Team, is_whole_game }
+import ./merging
 import ./names { NameKey }
+import ./renames { Renames }
 import ./stints { points_in }
 import ./totals {
   Doubts, Tally, Total, Totals, is_lineup_in_doubt, is_player_in_doubt, is_tally_of,
@@ -67,7 +69,7 @@ spec fn Side.is_of(self, game: Game, analysis: Analysis, own: Totals, team: Team
     and @final_margin == game.final.of(team).points - game.final.of(team.opponent()).points
 }
 
-pub fn of(game: Game) -> PerTeam<Side> {
+pub fn of(game: Game, renames: Renames = Renames.new()) -> PerTeam<Side> {
   proved require is_whole_game(game.plays)
 
   claim every team: Team {
@@ -81,9 +83,29 @@ pub fn of(game: Game) -> PerTeam<Side> {
   keyed = by_keys(game)
   analysis = analyze(keyed)
   PerTeam {
-    first: Side.of(keyed, analysis, :first, spellings_in(game.plays, :first)),
-    second: Side.of(keyed, analysis, :second, spellings_in(game.plays, :second)),
+    first: Side.renamed(keyed, analysis, :first, spellings_in(game.plays, :first), renames),
+    second: Side.renamed(keyed, analysis, :second, spellings_in(game.plays, :second), renames),
   }
+}
+
+fn Side.renamed(
+  game: Game,
+  analysis: Analysis,
+  team: Team,
+  take spellings: Map<NameKey, Player>,
+  renames: Renames,
+) -> Side {
+  renaming =
+    renames.of(names.key(game.names.of(team))) else return Side.of(game, analysis, team, spellings)
+
+  var respelled = Map<NameKey, Player>()
+  for key, player in spellings {
+    new_key = renaming.key_for(key)
+    respelled[new_key] = renaming.spelling(new_key) else player
+  }
+
+  merged = merging.merge(game, analysis, team, renaming)
+  Side.of(merged.game, merged.analysis, team, respelled)
 }
 
 fn Side.of(
@@ -181,17 +203,7 @@ fn by_keys(game: Game) -> Game {
   claim if is_whole_game(game.plays) { is_whole_game(result.plays) }
   claim result.names == game.names and result.final == game.final
 
-  Game { ..game, plays: game.plays.map(play => with_keys(play)) }
-}
-
-fn with_keys(play: Play) -> Play {
-  action: Action = match play.action {
-    :substitution(enters) => :substitution(names.key(enters))
-    :ejection(ejected) => :ejection(names.key(ejected))
-    :basket(_) | :free_throw(_, _) | :foul(_, _) | :other => play.action
-  }
-
-  Play { ..play, player: play.player.map(name => names.key(name)), action }
+  Game { ..game, plays: game.plays.map(play => play.with_names(name => names.key(name))) }
 }
 
 // Someone who's only ejected, from the bench, has no row.

@@ -39,3 +39,31 @@ test "an ejection still holds under a name's key, and doesn't list a player" {
   from_bench = of(game_of(on(1, "A", "abcde") + ["1,9:00,A,ejection,F,"])).first
   expect not from_bench.spellings.has("f")
 }
+
+test "a game that has both names has one row for them, and one for their lineups" {
+  rows: List<Text> = ["1,9:00,A,made,a,3", "1,8:00,A,sub,e,x", "1,5:00,A,made,x,2"]
+  game = game_of(on(1, "A", "abcde") + on(1, "B", "x") + rows, (5, 0))
+  both = of(game, renames.parse(["a:X=E"]))
+  expect brief(both.first) == [
+    "player a 5", "player b 5", "player c 5", "player d 5", "player e 5", "lineup abcde 5",
+    "total  5",
+  ]
+  expect both.first.spellings["e"] == "E" and not both.first.spellings.has("x")
+  expect both.second == of(game).second
+}
+
+test "a period that names the old name can't hide the new one in its gap" {
+  rows = on(1, "A", "abcde") + ["2,12:00,,start,,"] + on(2, "A", "abcx")
+  subjects = [
+    Subject { kind: :player, players: ["e"] },
+    Subject { kind: :player, players: ["d"] },
+    Subject { kind: :lineup, players: ["a", "b", "c", "d", "e"] },
+  ]
+  side = of(game_of(rows), renames.parse(["A:x=e"])).first
+  expect subjects.map(it => side.marks(it)) == [false, true, true]
+}
+
+test "a renaming doesn't mend a dispute" {
+  side = of(game_of(on(1, "A", "abcdex")), renames.parse(["A:x=e"])).first
+  expect brief(side).has("unestablished  0") and side.is_left_out(true)
+}
