@@ -15,6 +15,9 @@ pub type Problem =
   | free_throw_not_awarded(FoulKind)
   | free_throw_not_taken(FoulKind)
   | wrong_final_score(stated: Int, from_plays: Int)
+  // These two only contradict the log because `--rename` makes one player of several names.
+  | on_as_two(List<Player>)
+  | ejected_as_another(player: Player, ejection_line: Int)
 
 pub fn Finding.at(play: Play, team: Team, take problem: Problem) -> Finding {
   Finding { line: play.line, period: play.period, team, problem }
@@ -27,6 +30,7 @@ pub spec fn names_line(findings: [Finding], team: Team, line: Int) -> Bool {
 // Says what's wrong and what it costs the report, about the team that's called `team`.
 pub fn Finding.describe(self, team: Str) -> Text {
   disputed = "so none of its players in period {@period} is established"
+  unestablished = "so their five isn't established"
   detail = match @problem {
     :too_few_openers([]) => "the log shows none of the five who opened period {@period}"
     :too_few_openers(openers) =>
@@ -43,6 +47,12 @@ pub fn Finding.describe(self, team: Str) -> Text {
       "not all the free throws for this foul are taken at its clock time, {uncredited(kind)}"
     :wrong_final_score(stated, from_plays) =>
       "the final score is {stated}, but the plays add up to {from_plays}"
+    :on_as_two(players) =>
+      "{players.join(" and ")} are on the court together, but --rename makes them one player, "
+        + unestablished
+    :ejected_as_another(player, ejection_line) =>
+      "{player} is on the court, but --rename makes them the player who was ejected at line "
+        + "{ejection_line}, {unestablished}"
   }
 
   "line {@line}: {team}: {detail}"

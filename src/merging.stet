@@ -2,28 +2,98 @@
 // plays first would change who the log is taken to put on the court, and so its other figures.
 import ./analysis { Analysis }
 import ./court { Five }
-import ./game { Game, Team }
+import ./ejections { Ejections }
+import ./findings { Finding, Problem }
+import ./game { Game, Play, Player, Team }
+import ./names { NameKey }
 import ./renames { Renaming }
 import ./stints { Stint }
 
-pub data Merged { game: Game, analysis: Analysis }
+pub data Merged {
+  game: Game,
+  analysis: Analysis,
+  // The first place in each period where the renaming leaves a five with fewer players.
+  clashes: List<Finding>,
+}
 
-// The game's players have to go by their keys.
-pub fn merge(game: Game, analysis: Analysis, team: Team, renaming: Renaming) -> Merged {
+// The game's players have to go by their keys. `spellings` has the log's own, for the clashes.
+pub fn merge(
+  game: Game,
+  analysis: Analysis,
+  team: Team,
+  renaming: Renaming,
+  spellings: Map<NameKey, Player>,
+) -> Merged {
   plays = game.plays.map(play => if play.team == team {
     play.with_names(key => renaming.key_for(key))
   } else {
     play
   })
 
-  stints =
-    analysis.stints.map(stint => with_five(stint, team, merge_five(stint.fives.of(team), renaming)))
-  Merged { game: Game { ..game, plays }, analysis: Analysis { ..analysis, stints } }
+  ejections = Ejections.of(plays)
+  periods = game.plays.chunks_by(play => play.period)
+
+  var stints = List<Stint>(), clashes = List<Finding>()
+  for stint in analysis.stints {
+    period = periods[stint.period - 1]
+    end = period[0].elapsed + period[0].clock - stint.to
+    own = stint.fives.of(team)
+    five = merge_five(own, team, renaming, ejections, end)
+    if count(five) < count(own) and clashes.last()?.period != stint.period {
+      (keys, problem) = clash_in(own, team, renaming, ejections, end, spellings)
+      clashes.push(Finding.at(entrance(period, stint, team, keys), team, problem))
+    }
+
+    stints.push(with_five(stint, team, five))
+  }
+
+  Merged { game: Game { ..game, plays }, analysis: Analysis { ..analysis, stints }, clashes }
 }
 
-fn merge_five(five: Five, renaming: Renaming) -> Five {
+// A player is in it once, however many of their names were, and not at all if they were ejected
+// under another name before the playing time `end`.
+fn merge_five(five: Five, team: Team, renaming: Renaming, ejections: Ejections, end: Int) -> Five {
   :shown(players) = five else return five
-  :shown(Set.of(players.keys().map(key => renaming.key_for(key))))
+  merged = players.keys().map(key => renaming.key_for(key))
+  :shown(
+    Set.of(
+      merged.filter(
+        key => not renaming.is_new(key) or ejections.line_before(team, key, end) is none
+      )
+    )
+  )
+}
+
+fn count(five: Five) -> Int {
+  if five is :shown(players) { players.size } else { 0 }
+}
+
+// Says why `merge_five` left this five with fewer players, and which of its names that's about.
+fn clash_in(
+  five: Five,
+  team: Team,
+  renaming: Renaming,
+  ejections: Ejections,
+  end: Int,
+  spellings: Map<NameKey, Player>,
+) -> (List<NameKey>, Problem) {
+  for new_key, keys in five.names().group_by(key => renaming.key_for(key)) {
+    if keys.size > 1 {
+      return (keys, :on_as_two(keys.map(key => copy spellings[key])))
+    }
+
+    if ejections.line_before(team, new_key, end) is some(line) {
+      return (keys, :ejected_as_another(spellings[keys[0]], line))
+    }
+  }
+
+  panic("a five only loses a player who's in it twice or was ejected")
+}
+
+// The play that brought the last of these players in for the stint, or else the period's start.
+fn entrance(period: [Play], stint: Stint, team: Team, keys: [NameKey]) -> read Play {
+  period.last_where(play => play.clock >= stint.from and keys.any(key => play.brings_in(team, key)))
+    else period[0]
 }
 
 fn with_five(take stint: Stint, team: Team, take five: Five) -> Stint {

@@ -69,5 +69,7 @@ pub fn Renames.of(self, team: NameKey) -> read Renaming? { @by_team.get(team) }
 // The name that this one's figures are added to, which is itself unless it's an OLD.
 pub fn Renaming.key_for(self, key: NameKey) -> NameKey { @new_keys.get(key) else key }
 
+pub fn Renaming.is_new(self, key: NameKey) -> Bool { @spellings.has(key) }
+
 // None unless the name is a NEW.
 pub fn Renaming.spelling(self, key: NameKey) -> read Player? { @spellings.get(key) }

@@ -5,6 +5,7 @@ import ./analysis { analyze }
 import ./findings { Finding }
 import ./game { FinalScore, Game, PerTeam, Player, Team, is_whole_game }
 import ./names { NameKey }
+import ./renames { Renames }
 import ./sides { Figure, Side, Subject, lineups_margin, total_margin }
 import ./totals { Tally }
 
@@ -17,14 +18,27 @@ pub data Entry {
   sides: PerTeam<Side>,
 }
 
-pub fn Entry.of(log: Str, game: Game) -> Entry {
+pub fn Entry.of(log: Str, game: Game, renames: Renames = Renames.new()) -> Entry {
   proved require is_whole_game(game.plays)
-  claim if sides.of(game) returns both { identical(result.sides, both) }
-  claim if analyze(game) returns found { identical(result.findings, found.findings) }
+  claim if sides.of(game, renames) returns both { identical(result.sides, both) }
+
+  // It has the log's own problems and the renames' clashes, and without those just the log's.
+  claim if analyze(game) returns found {
+    spec clashes = result.sides.first.clashes + result.sides.second.clashes
+    is_permutation(result.findings, found.findings + clashes)
+      and (not clashes.is_empty() or identical(result.findings, found.findings))
+  }
 
   // The sides go by keys, but a problem has to name players as its own log spells them.
-  findings = analyze(game).findings
-  Entry { log, names: game.names, final: game.final, findings, sides: sides.of(game) }
+  per_team = sides.of(game, renames)
+  findings = analyze(game).findings + per_team.first.clashes + per_team.second.clashes
+  Entry {
+    log,
+    names: game.names,
+    final: game.final,
+    findings: findings.sorted_by(finding => finding.line),
+    sides: per_team,
+  }
 }
 
 pub fn has_problems(entries: [Entry]) -> Bool {

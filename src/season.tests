@@ -60,3 +60,69 @@ test "teams go by most games and then by name, and don't share a player" {
   expect add_up(counted).map(team => "{team.name} {brief(team)[0]}")
     == ["Owls a 2 0 0", "Bees a 1 0 0", "Elks a 1 0 0"]
 }
+
+// A's rows and problems in one game, when x and y are renamed e.
+fn renamed(rows: [Text], final: (Int, Int) = (0, 0)) -> (List<Text>, List<Text>) {
+  entry = Entry.of("log", game_of(rows, final), renames.parse(["A:x=e", "A:y=e"]))
+  problems = entry.findings.filter(it => it.team == :first).map(it => it.describe("A"))
+  (brief(add_up([entry.sides.first])[0]), problems)
+}
+
+test "two names of one player on the court together count once, and are a problem" {
+  rows: List<Text> = [
+    "1,9:00,A,made,a,3", "1,8:00,A,sub,d,X", "1,7:00,A,made,x,2", "1,6:00,A,sub,c,f",
+  ]
+  (listed, problems) = renamed(on(1, "A", "abcdE") + rows, (6, 0))
+  expect problems == [
+    "line 10: A: E and X are on the court together, but --rename makes them one player, so their "
+      + "five isn't established",
+    "line 13: A: the final score is 6, but the plays add up to 5",
+  ]
+  expect listed.has("e 1 1 5")
+
+  expect renamed(on(1, "A", "abcdE") + rows, (5, 0)).0 == [
+    "a 1 1 5",
+    "b 1 1 5",
+    "e 1 1 5",
+    "c 1 1 5",
+    "d 1 1 3",
+    "f 1 1 0",
+    "abcde 1 1 3",
+    "unestablished 1 0 2",
+    "total 1 0 5",
+  ]
+}
+
+test "each period in which two old names open is a problem at its start, even in a gap" {
+  (_, problems) = renamed(on(1, "A", "abcxy") + ["2,12:00,,start,,"] + on(2, "A", "xy"))
+  expect problems.filter(it => it.contains("x and y are on")).map(it => copy it.cut(':').0)
+    == ["line 2", "line 9"]
+}
+
+test "names that overlap for no time and no points don't clash" {
+  (listed, problems) = renamed(on(1, "A", "abcde") + ["1,8:00,A,sub,d,x", "1,8:00,A,sub,e,f"])
+  expect problems.is_empty() and listed.has("e 1 0 0")
+}
+
+test "a player who's ejected under one name isn't shown on under another" {
+  (ejected, returns) = each(("e", "x"), ("x", "e"), ("x", "y"))
+  rows: List<Text> = [
+    "1,9:00,A,made,a,3",
+    "1,8:00,A,ejection,{ejected},",
+    "1,8:00,A,sub,{ejected},f",
+    "1,4:00,A,sub,f,{returns}",
+    "1,3:00,A,made,a,2",
+  ]
+  (listed, problems) = renamed(on(1, "A", "abcd{ejected}") + rows, (5, 0))
+  expect problems == [
+    "line 12: A: {returns} is on the court, but --rename makes them the player who was ejected at "
+      + "line 10, so their five isn't established",
+  ]
+  expect listed.has("e 1 1 3") and listed.has("a 1 1 5") and listed.has("unestablished 1 0 2")
+}
+
+test "an ejection under another name holds in later periods, but not until the clock has run" {
+  opening = on(1, "A", "abcde") + ["1,0:00,A,ejection,x,", "2,12:00,,start,,"]
+  expect renamed(opening + on(2, "A", "abcde")).1.map(it => copy it.cut(':').0) == ["line 10"]
+  expect renamed(opening + on(2, "A", "abcde") + ["2,12:00,A,sub,e,f"]).1.is_empty()
+}

@@ -1,5 +1,6 @@
 // One team's part in one game, in terms that match from log to log.
 import ./analysis { Analysis, analyze }
+import ./findings { Finding }
 import ./game { Game, PerTeam, Play, Player, Team, is_whole_game }
 import ./merging
 import ./names { NameKey }
@@ -23,6 +24,7 @@ pub type Side {
   pub readonly figures: List<Figure>,  // The rows that the game's own report has for the team.
   pub readonly spellings: Map<NameKey, Player>,  // Of the players who have a row.
   doubts: Doubts,
+  pub readonly clashes: List<Finding>,  // Where `--rename` contradicts the log.
   pub readonly final_margin: Int,
 }
   // The lineups, with the unestablished fives, add up to the total. Unless that's marked, it's the
@@ -95,8 +97,8 @@ fn Side.renamed(
   take spellings: Map<NameKey, Player>,
   renames: Renames,
 ) -> Side {
-  renaming =
-    renames.of(names.key(game.names.of(team))) else return Side.of(game, analysis, team, spellings)
+  renaming = renames.of(names.key(game.names.of(team)))
+    else return Side.of(game, analysis, team, spellings, [])
 
   var respelled = Map<NameKey, Player>()
   for key, player in spellings {
@@ -104,8 +106,8 @@ fn Side.renamed(
     respelled[new_key] = renaming.spelling(new_key) else player
   }
 
-  merged = merging.merge(game, analysis, team, renaming)
-  Side.of(merged.game, merged.analysis, team, respelled)
+  merged = merging.merge(game, analysis, team, renaming, spellings)
+  Side.of(merged.game, merged.analysis, team, respelled, merged.clashes)
 }
 
 fn Side.of(
@@ -113,6 +115,7 @@ fn Side.of(
   analysis: Analysis,
   team: Team,
   take spellings: Map<NameKey, Player>,
+  take clashes: List<Finding>,
 ) -> Side {
   proved require every scorer: Team {
     not analysis.are_points_certain
@@ -141,6 +144,7 @@ fn Side.of(
     figures,
     spellings,
     doubts: Doubts.of(game, analysis, team),
+    clashes,
     final_margin,
   }
 }
@@ -159,21 +163,23 @@ pub fn Side.is_left_out(self, only_clean: Bool) -> Bool {
   only_clean and not @doubts.is_empty()
 }
 
-// Whether the game's report would mark this row, whether or not it has it.
+// Whether the game's report would mark this row, whether or not it has it. Like a dispute, a clash
+// marks every player and lineup, since nothing shows which of the log's rows is wrong.
 pub fn Side.marks(self, subject: Subject) -> Bool {
   claim every game: Game, analysis: Analysis, team: Team {
     if @doubts.are_of(game, analysis, team) {
       result == match subject.kind {
-        :player => any player in subject.players {
-          is_player_in_doubt(player, game, analysis, team)
-        }
-        :lineup => is_lineup_in_doubt(subject.players, game, analysis, team)
+        :player => not @clashes.is_empty()
+          or any player in subject.players { is_player_in_doubt(player, game, analysis, team) }
+        :lineup =>
+          not @clashes.is_empty() or is_lineup_in_doubt(subject.players, game, analysis, team)
         :unestablished | :total => not analysis.are_points_certain
       }
     }
   }
 
   match subject.kind {
+    :player | :lineup if not @clashes.is_empty() => true
     :player => subject.players.any(player => @doubts.marks_player(player))
     :lineup => @doubts.marks_lineup(subject.players)
     :unestablished | :total => not @doubts.are_points_certain
