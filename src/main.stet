@@ -4,6 +4,7 @@ import io
 import system
 import ./analysis { analyze }
 import ./log
+import ./renames
 import ./report
 import ./season { Entry }
 import ./season_report
@@ -12,12 +13,15 @@ import ./season_report
 // the plus-minus of every player and lineup.
 data Options {
   logs: List<cli.FileOrDash>,  // the play-by-play, or - for standard input
-  season: Bool,                // add up one or more logs
-  clean: Bool,                 // with --season, leave out a team's games that are in doubt
-  csv: Bool,                   // with --season, print the rows as CSV
-} where season or not (clean or csv), "--clean and --csv need --season"
+  season: Bool,  // add up one or more logs
+  clean: Bool,  // with --season, leave out a team's games that are in doubt
+  csv: Bool,  // with --season, print the rows as CSV
+  rename: List<cli.AnyText>,  // with --season, add OLD's figures to NEW's in TEAM (may be repeated)
+}
+  where season or not (clean or csv), "--clean and --csv need --season",
+    season or rename.is_empty(), "--rename needs --season"
 
-Options is cli.Cli { logs as "LOG" }
+Options is cli.Cli { logs as "LOG", rename as "--rename TEAM:OLD=NEW" }
 
 fn report_error(exit_code: u8, message: Str) -> u8 {
   io.report(exit_code, "plusminus: {system.unquoted_line(message)}")
@@ -109,6 +113,10 @@ fn run_season(options: Options) -> u8 {
     (result == 0) == (io.write_stdout returned _ and all.all(entry => entry.findings.is_empty()))
   }
 
+  renamed = renames.parse(options.rename.map(it => it.text())) catch e {
+    return report_error(2, "--rename '{e.text}': {e.reason}")
+  }
+
   var entries = List<Entry>(), exit_code: u8 = 0
   var seen = Map<List<u8>, Text>()  // The name of each log that's been read, by its bytes.
   for done, file in options.logs {
@@ -131,7 +139,7 @@ fn run_season(options: Options) -> u8 {
     }
 
     seen[bytes] = file.text()
-    entries.push(Entry.of(file.text(), game))
+    entries.push(Entry.of(file.text(), game, renamed))
   }
 
   if exit_code != 0 { return exit_code }

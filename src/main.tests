@@ -306,3 +306,97 @@ test "--csv quotes a name only if it has a comma, a quote or a line break" with 
       .contains("\n{cell},player,1,0,360,0,2,-2,{cell},,,,\n")
   })
 }
+
+// Changes the spellings in one of the season's logs.
+fn respell(name: Str, changes: [(Text, Text)]) {
+  var text = season_file(name)
+  for (before, after) in changes { text = text.replace(before, after) }
+  scenarios.write_file(name, text)
+}
+
+test "--rename adds up a player's rows and lineups, in their own team only" with scenarios {
+  with_season(() => {
+    respell("b.csv", [("Adams", "J. Adams"), ("adams", "J. ADAMS")])
+    expect run_command("--season --rename 'Owls:J. Adams=Adams' a.csv b.csv")
+      == CommandResult { stdout: season_file("renamed.txt") }
+  })
+}
+
+test "rows are spelled and ordered by the first --rename to a name" with scenarios {
+  with_season(() => {
+    respell("b.csv", [("adams", "\"Adams, J.\"")])
+    both = "--rename ' owls : ADAMS = Jo Adams ' --rename 'Owls:adams, j.=JO ADAMS'"
+    expect run_command("--season --csv {both} a.csv b.csv")
+      == CommandResult { stdout: season_file("renamed_spreadsheet.txt") }
+  })
+}
+
+test "a game's Doubt goes by the new name, but its problems keep the old" with scenarios {
+  with_season(() => {
+    respell("gap.csv", [("Chen", "L. Chen")])
+    expect run_command("--season --rename 'Owls:L. Chen=Chen' gap.csv a.csv")
+      == CommandResult { exit_code: 1, stdout: season_file("renamed_gap.txt") }
+  })
+}
+
+test "--rename works with --clean, and may have names that no log has" with scenarios {
+  with_season(() => {
+    respell("gap.csv", [("Moore", "T. Moore")])
+    list = "--rename 'Elks:T. Moore=Moore' --rename Elks:Wolf=Wolfe --rename Hawks:Moore=Moor"
+    expect run_command("--season --clean {list} a.csv gap.csv")
+      == CommandResult { exit_code: 1, stdout: season_file("renamed_clean.txt") }
+  })
+}
+
+test "a faulty --rename is quoted, and there's no report" with scenarios {
+  with_season(() => {
+    (options, message) = each(
+      (
+        "--season --rename Owls:Baker=Barker --rename OWLS:Barker=Parker",
+        "--rename 'OWLS:Barker=Parker': 'Barker' is both an old name and a new one",
+      ),
+      (
+        "--season --rename Owls:Baker=unknown",
+        "--rename 'Owls:Baker=unknown': 'unknown' isn't a name",
+      ),
+      ("--season --rename ''", "--rename '': it has no ':'"),
+      ("--season --rename --csv", "--rename '--csv': it has no ':'"),
+      ("--rename Owls:Baker=Barker", "--rename needs --season (see --help)"),
+    )
+    expect run_command("{options} a.csv")
+      == CommandResult { exit_code: 2, stderr: "plusminus: {message}\n" }
+  })
+}
+
+test "a season with --rename still refuses a copy of a log" with scenarios {
+  with_season(() => {
+    respell("b.csv", [("Adams", "J. Adams"), ("adams", "J. ADAMS")])
+    scenarios.write_file("again.csv", scenarios.read_file("b.csv") else panic("it was written"))
+    expect run_command("--season --rename 'Owls:J. Adams=Adams' a.csv b.csv again.csv")
+      == CommandResult {
+        exit_code: 2,
+        stderr: "plusminus: again.csv: the same as b.csv, so its game would count twice\n",
+      }
+  })
+}
+
+test "a log that --rename contradicts exits with 1, and --clean leaves it out" with scenarios {
+  with_season(() => {
+    expect run_command("--season --clean --rename Owls:Flynn=Chen a.csv").stdout.starts_with(
+      "Games\na.csv: Owls 5, Elks 2 (left out for Owls)\n\nProblems in the logs\n"
+        + "a.csv: line 15: Owls: Chen and Flynn are on the court together"
+    )
+
+    run = run_command("--season --rename Owls:Flynn=Chen a.csv")
+    expect run.exit_code == 1 and squeezed(run.stdout).has("1 1 10:00 5 2 +3? Chen")
+  })
+}
+
+test "a new name can't send codes to the terminal" with scenarios {
+  with_season(() => {
+    run = run_command("--season {each("", "--csv")} --rename 'Owls:Chen=\u{1b}c' a.csv")
+    expect run.exit_code == 0 and not run.stdout.has(0x1b)
+    refused = run_command("--season --rename '\u{1b}c' a.csv")
+    expect refused.exit_code == 2 and not refused.stderr.has(0x1b)
+  })
+}

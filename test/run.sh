@@ -56,3 +56,4 @@ expect_text err LOG
 
 expect_exit 0 "$PROGRAM" --help
 expect_text out usage
+expect_text out '--rename TEAM:OLD=NEW'
