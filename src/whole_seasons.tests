@@ -4,6 +4,7 @@ import random
 import ./analysis { Analysis, analyze }
 import ./game { Game, Team }
 import ./log
+import ./renames { Renames }
 import ./season { Entry, TeamSeason }
 import ./season_report
 import ./totals { Tally, Total }
@@ -15,13 +16,18 @@ fn typed(edit rng: random.Rng, letters: Str) -> List<Text> {
   names
 }
 
-fn random_game(edit rng: random.Rng) -> Game {
+// With `respells`, each period calls player a one of a, h and i.
+fn random_game(edit rng: random.Rng, respells: Bool) -> Game {
   teams = typed(edit rng, "xyz")
   var squads = [typed(edit rng, "abcdefg"), typed(edit rng, "abcdefg")], points = [0, 0]
   var rows: List<Text> = ["period,clock,team,event,player,detail"]
   for period in 1..=2 {
     rows.push("{period},9:00,,start,,")
     for side in 0..2 {
+      for edit name in squads[side] {
+        if respells and "ahi".contains(name.lower_ascii()) { name = typed(edit rng, "ahi")[0] }
+      }
+
       openers = if rng.chance(0.25) { [0, 3, 4, 4, 4, 6][rng.below(6)] } else { 5 }
       for name in squads[side][..openers] { rows.push("{period},9:00,{teams[side]},on,{name},") }
     }
@@ -53,18 +59,41 @@ fn random_game(edit rng: random.Rng) -> Game {
   log.read(rows.join("\n")) catch _ { panic("the log is well formed") }
 }
 
-fn random_games(edit rng: random.Rng) -> List<Game> {
-  List.filled_by(1 + rng.below(6), _ => random_game(edit rng))
+fn random_games(edit rng: random.Rng, respells: Bool = false) -> List<Game> {
+  List.filled_by(1 + rng.below(6), _ => random_game(edit rng, respells))
 }
 
-fn season_of(games: [Game], only_clean: Bool) -> List<TeamSeason> {
-  season.add_up(season.counted_sides(games.map(game => Entry.of("log", game)), only_clean))
+fn season_of(
+  games: [Game],
+  only_clean: Bool,
+  renamed: Renames = Renames.new(),
+) -> List<TeamSeason> {
+  season.add_up(season.counted_sides(games.map(game => Entry.of("log", game, renamed)), only_clean))
 }
 
 fn lowered(names: [Text]) -> List<Text> { names.map(name => name.lower_ascii()).sorted() }
 
-// One team's game, worked out as it is without --season.
-data Played { game: Game, analysis: Analysis, team: Team }
+// One team's game, worked out as it is without --season. Its `olds` are renamed A.
+data Played { game: Game, analysis: Analysis, team: Team, olds: Text = "" }
+
+fn Played.renamed(self, names: [Text]) -> List<Text> {
+  lowered(names.map(name => if @olds.contains(name.lower_ascii()) { "a" } else { name }))
+}
+
+// Player a is on under two names, or after the clock has run from their ejection.
+fn Played.has_clash(self) -> Bool {
+  @analysis.stints.any(stint => {
+    times_on = @renamed(stint.fives.of(@team).names()).count(name => name == "a")
+    end = stint.period * 9 * 600 - stint.to
+    was_ejected = @game.plays.any(
+      play => play.team == @team
+        and play.action is :ejection(name)
+        and @renamed([name]) == ["a"]
+        and play.elapsed < end
+    )
+    times_on > Int(not was_ejected)
+  })
+}
 
 fn Played.name(self) -> Text { @game.names.of(@team) }
 
@@ -81,9 +110,11 @@ fn Played.rows(self, kind: Str) -> List<Total> {
 }
 
 fn Played.names_in(self, period: Int, name: Text) -> Bool {
+  spellings =
+    "abcdefghiABCDEFGHI".char_list().map(it => "{it}").filter(it => @renamed([it]) == [name])
   @game.plays.any(
     play => play.period == period
-      and [name, name.upper_ascii()].any(it => play.needs(@team, it) or play.brings_in(@team, it))
+      and spellings.any(it => play.needs(@team, it) or play.brings_in(@team, it))
   )
 }
 
@@ -92,7 +123,7 @@ fn Played.leaves_in_doubt(self, who: [Text]) -> Bool {
   if not @analysis.are_points_certain { return true }
   not who.is_empty() and @analysis.stints.any(stint => {
     five = stint.fives.of(@team)
-    known = lowered(five.names())
+    known = @renamed(five.names())
     could_fill = who.count(name => five is :disputed(_) or not @names_in(stint.period, name))
     known.size < 5
       and if who.size == 1 {
@@ -104,17 +135,21 @@ fn Played.leaves_in_doubt(self, who: [Text]) -> Bool {
 }
 
 fn expected_lines(games: [Played], kind: Str) -> List<Text> {
-  listed = games.flat_map(it => it.rows("player")).map(row => copy row.players[0])
+  var listed = games.flat_map(it => it.rows("player")).map(row => copy row.players[0])
+  if not games[0].olds.is_empty() { listed.insert(0, "A") }
   var lines = List<(Int, Int, List<Text>, Text)>()
-  for who, rows in games.flat_map(it => it.rows(kind)).group_by(row => lowered(row.players)) {
+  for who, rows in games
+      .flat_map(it => it.rows(kind))
+      .group_by(row => games[0].renamed(row.players)) {
     time = rows.sum(row => row.tally.time)
     (scored, allowed) = (rows.sum(row => row.tally.scored), rows.sum(row => row.tally.allowed))
     doubt = games.count(it => it.leaves_in_doubt(who))
-    expect doubt >= rows.count(row => not row.is_certain)
+    if games[0].olds.is_empty() { expect doubt >= rows.count(row => not row.is_certain) }
+    listed_in = games.count(it => it.rows(kind).any(row => it.renamed(row.players) == who))
 
     var names = who.map(name => listed.filter(it => it.lower_ascii() == name)[0]).sorted()
     names.grow_to(5, "")
-    figures = "{rows.size},{doubt},{F64(time) / 10.0},{scored},{allowed},{scored - allowed}"
+    figures = "{listed_in},{doubt},{F64(time) / 10.0},{scored},{allowed},{scored - allowed}"
     lines.push(
       (allowed - scored, -time, names, "{games[0].name()},{kind},{figures},{names.join(",")}")
     )
@@ -123,11 +158,22 @@ fn expected_lines(games: [Played], kind: Str) -> List<Text> {
   lines.sorted().map(line => copy line.3)
 }
 
-test "a season's rows are its games' own, added up" (seed: u32, only_clean: Bool) {
-  var rng = random.new(seed)
-  games = random_games(edit rng)
-  var counted =
-    games.flat_map(game => Team.all.map(team => Played { game, analysis: analyze(game), team }))
+// Both teams' parts in the game. Only team x has `olds`.
+fn parts_in(game: Game, olds: Str) -> List<Played> {
+  Team.all.map(team => Played {
+    game,
+    analysis: analyze(game),
+    team,
+    olds: if game.names.of(team).lower_ascii() == "x" { olds } else { "" },
+  })
+}
+
+fn renames_of(olds: Str) -> Renames {
+  renames.parse(olds.char_list().map(it => "x:{it}=A")) catch _ { panic("they're well formed") }
+}
+
+fn compare_with_model(games: [Game], only_clean: Bool, olds: Str) {
+  var counted = games.flat_map(game => parts_in(game, olds))
   if only_clean {
     counted.retain(it => it.analysis.are_points_certain and it.rows("unestablished").is_empty())
   }
@@ -140,8 +186,63 @@ test "a season's rows are its games' own, added up" (seed: u32, only_clean: Bool
     }
   }
 
-  printed = season_report.spreadsheet(season_of(games, only_clean))
+  printed = season_report.spreadsheet(season_of(games, only_clean, renames_of(olds)))
   expect printed.lines()[1..].map(line => "{line}") == expected
+}
+
+test "a season's rows are its games' own, added up" (seed: u32, only_clean: Bool) {
+  var rng = random.new(seed)
+  compare_with_model(random_games(edit rng), only_clean, "")
+}
+
+test "unless they clash, renamed rows are their games' own, added up" (
+  seed: u32,
+  only_clean: Bool,
+) {
+  var rng = random.new(seed), games = random_games(edit rng, true)
+  olds = ["h", "hi", "hig"][rng.below(3)]
+  games.retain(game => not parts_in(game, olds).any(it => it.has_clash()))
+  compare_with_model(games, only_clean, olds)
+}
+
+test "a renaming has a problem just where it clashes, and leaves the log's own" (seed: u32) {
+  var rng = random.new(seed)
+  game = random_game(edit rng, true)
+  olds = ["hi", "hig"][rng.below(2)]
+  entry = Entry.of("log", game, renames_of(olds))
+  own = entry.findings.filter(it => it.problem is not :on_as_two(_) | :ejected_as_another(_, _))
+  expect own == analyze(game).findings
+  expect (entry.findings != own) == parts_in(game, olds).any(it => it.has_clash())
+  for part in parts_in(game, olds) {
+    if part.has_clash() { expect entry.sides.of(part.team).is_left_out(true) }
+  }
+}
+
+test "no renaming shows an old name, counts anyone twice or changes someone else" (seed: u32) {
+  var rng = random.new(seed)
+  games = random_games(edit rng, true)
+  (before, after) = (season_of(games, false), season_of(games, false, renames_of("hig")))
+  expect after.filter(team => team.key != "x") == before.filter(team => team.key != "x")
+
+  own = before.first_where(team => team.key == "x") else return
+  team = after.first_where(it => it.key == "x") else panic("a renaming drops no team")
+  total = team.rows[team.rows.size - 1]
+  expect total == own.rows[own.rows.size - 1]
+
+  var lineups = Tally {}
+  for row in team.rows {
+    players = lowered(row.players)
+    expect not players.any(name => "hig".contains(name)) and Set.of(players).size == players.size
+    expect row.games <= total.games and row.tally.time <= total.tally.time
+    if row.subject.kind is :lineup | :unestablished { lineups.add(row.tally) }
+    if row.subject.kind == :player and players != ["a"] {
+      expect own.rows.any(
+        it => (it.subject, it.games, it.tally) == (row.subject, row.games, row.tally)
+      )
+    }
+  }
+
+  expect lineups == total.tally
 }
 
 fn figures(teams: [TeamSeason]) -> Set<Text> {

@@ -58,3 +58,16 @@ for has_gaps in (False, True):
     assert {row["team"]: int(row["plus_minus"]) for row in totals} == dict(margins)
     assert sum(int(row["seconds"]) for row in totals) == 1230 * 2 * 48 * 60
     assert any(row["doubt"] != "0" for row in rows) == has_gaps
+
+# Every team renames a player to a new name, and another to a teammate, which clashes in most games.
+pairs = ["Jokić-Smith 0=Jo", "Jokić-Smith 1=Jokić-Smith 2"]
+renames = [f"--rename={team}:{pair}" for team in teams for pair in pairs]
+began = time.monotonic()
+done = subprocess.run(command + renames, capture_output=True, encoding="utf-8", timeout=50)
+print(f"renamed, {time.monotonic() - began:.1f} s")
+assert done.returncode == 1 and "--rename makes them one player" in done.stderr
+
+renamed = list(csv.DictReader(done.stdout.splitlines()))
+assert [row for row in renamed if row["kind"] == "total"] == totals
+shown = {row[f"player{n}"] for row in renamed for n in range(1, 6)}
+assert "Jo" in shown and not shown & {"Jokić-Smith 0", "Jokić-Smith 1"}
