@@ -89,6 +89,10 @@ fn run_season(options: Options) -> u8 {
     all.size == options.logs.size and only_clean == options.clean
   }
 
+  claim before Entry.of(_, _, given) {
+    any renames.parse(_) returned parsed { identical(given, parsed) }
+  }
+
   claim before season.add_up(counted) {
     any season.counted_sides(_, _) returned chosen { identical(counted, chosen) }
   }

@@ -7,13 +7,19 @@ import ./findings { Finding, Problem }
 import ./game { Game, Play, Player, Team }
 import ./names { NameKey }
 import ./renames { Renaming }
-import ./stints { Stint }
+import ./stints { Stint, points_in, points_with, time_with }
 
 pub data Merged {
   game: Game,
   analysis: Analysis,
   // The first place in each period where the renaming leaves a five with fewer players.
   clashes: List<Finding>,
+}
+
+spec fn keeps_counts(merged: [Stint], own: [Stint], team: Team) -> Bool {
+  every at, stint in merged {
+    at < own.size and count(stint.fives.of(team)) >= count(own[at].fives.of(team))
+  }
 }
 
 // The game's players have to go by their keys. `spellings` has the log's own, for the clashes.
@@ -24,6 +30,34 @@ pub fn merge(
   renaming: Renaming,
   spellings: Map<NameKey, Player>,
 ) -> Merged {
+  claim result.game.names == game.names and result.game.final == game.final
+  claim result.analysis.are_points_certain == analysis.are_points_certain
+  claim every scorer: Team {
+    points_in(result.analysis.stints, scorer) == points_in(analysis.stints, scorer)
+  }
+
+  // There's a clash exactly when some five ends up with fewer players.
+  claim result.analysis.stints.size == analysis.stints.size
+  claim result.clashes.is_empty() == keeps_counts(result.analysis.stints, analysis.stints, team)
+
+  // No OLD is left.
+  claim every key: NameKey {
+    if renaming.is_old(key) {
+      (every play in result.game.plays {
+        not play.needs(team, key) and not play.brings_in(team, key)
+      }) and every stint in result.analysis.stints { not stint.fives.of(team).has(key) }
+    }
+  }
+
+  // Anyone who's neither an OLD nor a NEW keeps their time and points.
+  claim every key: NameKey, scorer: Team {
+    if not renaming.is_old(key) and not renaming.is_new(key) {
+      time_with(result.analysis.stints, team, [key]) == time_with(analysis.stints, team, [key])
+        and points_with(result.analysis.stints, team, [key], scorer)
+          == points_with(analysis.stints, team, [key], scorer)
+    }
+  }
+
   plays = game.plays.map(play => if play.team == team {
     play.with_names(key => renaming.key_for(key))
   } else {
@@ -34,7 +68,27 @@ pub fn merge(
   periods = game.plays.chunks_by(play => play.period)
 
   var stints = List<Stint>(), clashes = List<Finding>()
-  for stint in analysis.stints {
+  for done, stint in analysis.stints {
+    invariant stints.size == done
+      and clashes.is_empty() == keeps_counts(stints, analysis.stints, team)
+    invariant every scorer: Team {
+      points_in(stints, scorer) == points_in(analysis.stints[..done], scorer)
+    }
+
+    invariant every key: NameKey {
+      if renaming.is_old(key) {
+        every it in stints { not it.fives.of(team).has(key) }
+      }
+    }
+
+    invariant every key: NameKey, scorer: Team {
+      if not renaming.is_old(key) and not renaming.is_new(key) {
+        time_with(stints, team, [key]) == time_with(analysis.stints[..done], team, [key])
+          and points_with(stints, team, [key], scorer)
+            == points_with(analysis.stints[..done], team, [key], scorer)
+      }
+    }
+
     period = periods[stint.period - 1]
     end = period[0].elapsed + period[0].clock - stint.to
     own = stint.fives.of(team)
@@ -53,6 +107,14 @@ pub fn merge(
 // A player is in it once, however many of their names were, and not at all if they were ejected
 // under another name before the playing time `end`.
 fn merge_five(five: Five, team: Team, renaming: Renaming, ejections: Ejections, end: Int) -> Five {
+  claim every key: NameKey {
+    if renaming.is_old(key) {
+      not result.has(key)
+    } else {
+      renaming.is_new(key) or result.has(key) == five.has(key)
+    }
+  }
+
   :shown(players) = five else return five
   merged = players.keys().map(key => renaming.key_for(key))
   :shown(

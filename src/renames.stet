@@ -9,6 +9,10 @@ pub type Renaming {
   new_keys: Map<NameKey, NameKey> = Map(),  // Each OLD's NEW.
   spellings: Map<NameKey, Player> = Map(),  // Each NEW, as it was first spelled.
 }
+  // No NEW is an OLD, so a name never needs renaming again.
+  claim every old_key, new_key in @new_keys {
+    @spellings.has(new_key) and not @spellings.has(old_key)
+  }
 
 pub type Renames { by_team: Map<NameKey, Renaming> = Map() }
 
@@ -67,7 +71,14 @@ fn Renaming.add(edit self, rename: Rename) {
 pub fn Renames.of(self, team: NameKey) -> read Renaming? { @by_team.get(team) }
 
 // The name that this one's figures are added to, which is itself unless it's an OLD.
-pub fn Renaming.key_for(self, key: NameKey) -> NameKey { @new_keys.get(key) else key }
+pub fn Renaming.key_for(self, key: NameKey) -> NameKey {
+  claim not @is_old(result)
+  claim if @is_old(key) { @is_new(result) } else { result == key }
+
+  @new_keys.get(key) else key
+}
+
+pub spec fn Renaming.is_old(self, key: NameKey) -> Bool { @new_keys.has(key) }
 
 pub fn Renaming.is_new(self, key: NameKey) -> Bool { @spellings.has(key) }
 

@@ -5,7 +5,7 @@ import ./analysis { analyze }
 import ./findings { Finding }
 import ./game { FinalScore, Game, PerTeam, Player, Team, is_whole_game }
 import ./names { NameKey }
-import ./renames { Renames }
+import ./renames { Renames, Renaming }
 import ./sides { Figure, Side, Subject, lineups_margin, total_margin }
 import ./totals { Tally }
 
@@ -241,4 +241,16 @@ pub proof fn lineups_add_up(team: TeamSeason, games: [Side], total: Row) {
   claim total.doubt != 0 or total.tally.margin() == games.sum(side => side.final_margin)
 
   totals_are_margins(games)
+}
+
+// Adding up games that have no OLD makes no row for one.
+pub proof fn no_row_has_an_old_name(team: TeamSeason, games: [Side], renaming: Renaming, row: Row) {
+  require is_season_of(team, games), team.rows.has(row)
+  require every side in games { side.has_no_old(renaming) }
+  claim every key in row.subject.players { not renaming.is_old(key) }
+
+  prove in_games(games, row.subject, :games) > 0
+  prove any side in games {
+    any figure in side.figures { figure.subject == row.subject }
+  }
 }

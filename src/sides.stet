@@ -4,10 +4,10 @@ import ./findings { Finding }
 import ./game { Game, PerTeam, Play, Player, Team, is_whole_game }
 import ./merging
 import ./names { NameKey }
-import ./renames { Renames }
+import ./renames { Renames, Renaming }
 import ./stints { points_in }
 import ./totals {
-  Doubts, Tally, Total, Totals, is_lineup_in_doubt, is_player_in_doubt, is_tally_of,
+  Doubts, Tally, Total, Totals, are_in_game, is_lineup_in_doubt, is_player_in_doubt, is_tally_of,
 }
 
 // The kinds of row in a team's tables, in their order.
@@ -71,14 +71,30 @@ spec fn Side.is_of(self, game: Game, analysis: Analysis, own: Totals, team: Team
     and @final_margin == game.final.of(team).points - game.final.of(team.opponent()).points
 }
 
+pub spec fn Side.has_no_old(self, renaming: Renaming) -> Bool {
+  every figure in @figures {
+    every key in figure.subject.players { not renaming.is_old(key) }
+  }
+}
+
 pub fn of(game: Game, renames: Renames = Renames.new()) -> PerTeam<Side> {
   proved require is_whole_game(game.plays)
 
+  // A team that no `--rename` is for has its game's own rows and doubts, whatever is renamed in
+  // others.
   claim every team: Team {
     if by_keys(game) returns keyed
         and analyze(keyed) returns found
-        and totals.add_up(keyed, found, team) returns own {
-      result.of(team).is_of(keyed, found, own, team)
+        and totals.add_up(keyed, found, team) returns own
+        and names.key(game.names.of(team)) returns team_key
+        and renames.of(team_key) is none {
+      result.of(team).is_of(keyed, found, own, team) and result.of(team).clashes.is_empty()
+    }
+  }
+
+  claim every team: Team {
+    if names.key(game.names.of(team)) returns team_key and renames.of(team_key) is some(renaming) {
+      result.of(team).has_no_old(renaming)
     }
   }
 
@@ -97,6 +113,31 @@ fn Side.renamed(
   take spellings: Map<NameKey, Player>,
   renames: Renames,
 ) -> Side {
+  proved require every scorer: Team {
+    not analysis.are_points_certain
+      or points_in(analysis.stints, scorer) == game.final.of(scorer).points
+  }
+
+  claim if names.key(game.names.of(team)) returns team_key
+      and renames.of(team_key) is none
+      and totals.add_up(game, analysis, team) returns own {
+    result.is_of(game, analysis, own, team) and result.clashes.is_empty()
+  }
+
+  // Otherwise it's the side of the merged game, in which no row has an OLD.
+  claim if names.key(game.names.of(team)) returns team_key
+      and renames.of(team_key) is some(renaming)
+      and merging.merge(game, analysis, team, renaming, spellings) returns merged
+      and totals.add_up(merged.game, merged.analysis, team) returns own {
+    result.is_of(merged.game, merged.analysis, own, team)
+      and identical(result.clashes, merged.clashes)
+  }
+
+  claim if names.key(game.names.of(team)) returns team_key
+      and renames.of(team_key) is some(renaming) {
+    result.has_no_old(renaming)
+  }
+
   renaming = renames.of(names.key(game.names.of(team)))
     else return Side.of(game, analysis, team, spellings, [])
 
@@ -125,6 +166,11 @@ fn Side.of(
   claim if totals.add_up(game, analysis, team) returns listed {
     result.is_of(game, analysis, listed, team)
   }
+
+  claim identical(result.clashes, clashes)
+
+  // Its rows only have players who are in the game.
+  claim every figure in result.figures { are_in_game(figure.subject.players, game, analysis, team) }
 
   own = totals.add_up(game, analysis, team)
   var figures = figures_of(:player, own.players) + figures_of(:lineup, own.lineups)

@@ -72,6 +72,14 @@ spec fn is_named_in(plays: [Play], period: Int, team: Team, player: Player) -> B
   any play in plays { play.period == period and names(play, team, player) }
 }
 
+// The log or a stint names each of them.
+pub spec fn are_in_game(players: [Player], game: Game, analysis: Analysis, team: Team) -> Bool {
+  every player in players {
+    (any play in game.plays { names(play, team, player) })
+      or any stint in analysis.stints { stint.fives.of(team).has(player) }
+  }
+}
+
 // Nothing rules out that the player is one of the five's unknown ones.
 spec fn may_hide(five: Five, period: Int, plays: [Play], team: Team, player: Player) -> Bool {
   not five.is_complete() and (five is :disputed(_) or not is_named_in(plays, period, team, player))
@@ -166,6 +174,8 @@ pub fn add_up(game: Game, analysis: Analysis, team: Team) -> Totals {
     )
   }
 
+  claim every total in result.players { are_in_game(total.players, game, analysis, team) }
+  claim every total in result.lineups { are_in_game(total.players, game, analysis, team) }
   claim is_ranked(result.players) and is_ranked(result.lineups)
 
   doubts = Doubts.of(game, analysis, team)
@@ -175,6 +185,7 @@ pub fn add_up(game: Game, analysis: Analysis, team: Team) -> Totals {
   player_tallies = tally_players(analysis.stints, team, doubts.roster.keys())
   for player, tally in player_tallies {
     invariant every total in players { is_total_of_player(total, game, analysis, team) }
+    invariant every total in players { are_in_game(total.players, game, analysis, team) }
     invariant every anyone: Player {
       players.count(total => total.players == [anyone])
         == Int(player_tallies.has(anyone) and not _rest.has(anyone))
@@ -188,6 +199,7 @@ pub fn add_up(game: Game, analysis: Analysis, team: Team) -> Totals {
   lineup_tallies = tally_lineups(analysis.stints, team)
   for lineup, tally in lineup_tallies {
     invariant every total in lineups { is_total_of_lineup(total, game, analysis, team) }
+    invariant every total in lineups { are_in_game(total.players, game, analysis, team) }
     invariant every other: List<Player> {
       lineups.count(total => total.players == other)
         == Int(lineup_tallies.has(other) and not _rest.has(other))
