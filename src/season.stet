@@ -250,7 +250,4 @@ pub proof fn no_row_has_an_old_name(team: TeamSeason, games: [Side], renaming: R
   claim every key in row.subject.players { not renaming.is_old(key) }
 
   prove in_games(games, row.subject, :games) > 0
-  prove any side in games {
-    any figure in side.figures { figure.subject == row.subject }
-  }
 }
