@@ -6,7 +6,8 @@
   rules 3 to 5. So we list it as a problem with its line. The player counts once in such a stint, or
   not at all after the ejection, and its five isn't established. Teammates keep their figures, but
   the game counts in the Doubt of all that team's players and lineups, and `--clean` leaves it out.
-  The other choice was to refuse the season, which would take away the other teams' tables too.
+  For that player and those stints, rule 7's "games' figures" are then the ones just described. The
+  other choice was to refuse the season, which would take away the other teams' tables too.
 
 ## Rules that must always hold
 1. A team's stints add up to the game's final margin, or the report says that the log doesn't.

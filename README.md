@@ -85,7 +85,7 @@ only four other openers.
 
 ## A season
 
-    tmp/main --season [--clean] [--csv] LOG...
+    tmp/main --season [--clean] [--csv] [--rename TEAM:OLD=NEW]... LOG...
 
 This works out each log as above, and adds the games up for each team. A league's 1,230 games take a
 few seconds. [examples/season/gap.txt](examples/season/gap.txt) is the report of two logs. It lists
@@ -117,6 +117,29 @@ with the team that has the most games.
 It exits with 1 if any log has problems, even one that's left out. If any can't be read, or two have
 the same bytes, it names each of them, prints no report and exits with 2. **An edited copy of a log
 isn't noticed,** even if only its line endings differ, so its game counts twice.
+
+### One player under two spellings
+
+    tmp/main --season --rename "Owls:J. Adams=Adams" a.csv b.csv
+
+In that team's tables, OLD's figures are added to NEW's, [like this](examples/season/renamed.txt).
+They share one player row, and lineups that then have the same names share one too. For Games and
+Doubt, a game that names OLD counts as naming NEW. The tables spell and order NEW as that team's first
+`--rename` to it does, but problems still spell players as their own log does.
+
+The text is split at the first `:` and the first `=` after that. Spaces around each part are dropped,
+and the parts match as names in logs do. Repeat the option for more names. Several OLDs may have one
+NEW, and it's no error if no log has TEAM, OLD or NEW.
+
+It prints no report and exits with 2 if `--season` is missing, or if a `--rename` is faulty, which it
+quotes. That's one that lacks its `:` or `=`, has a blank part, or has a stand-in for OLD or NEW. Nor
+may a name be OLD twice for one team, or both an OLD and a NEW.
+
+**A renaming can contradict a log,** if that has two of the player's names on the court together, or
+one of them on after another's ejection. That's listed as a problem, and it exits with 1. The player
+counts once in such a stint, or not at all after the ejection, and the stint goes under "(five not
+established)". The game counts in the Doubt of all that team's players and lineups, and `--clean`
+leaves it out. A renaming mends none of a log's own problems.
 
 ## What's proved, and what's tested
 
@@ -154,17 +177,23 @@ that the report is laid out from. They cover any run that finishes. Proved:
   analyzed, and the report is laid out from that analysis. The exit code is then 3 if the report can't
   be written, and otherwise 1 or 0 by whether there are problems.
 
-For a season, the proofs take each game with its names replaced by the keys that they match by:
+For a season, the proofs take each game with its names replaced by the keys that they match by. For
+a team that has a `--rename`, a game's own figures and fives are those after its names are merged:
 
 - **Sums.** Each team has one row for each row that any of its counted games has. Its Games, Time, For
   and Against are the sums of those games' own. None of those, nor its Doubt, depends on the order of
   the games.
 - **Doubt.** A row's Doubt is how many of the team's counted games would mark it by the rule above,
-  whether or not they list it. So it's 0 only if none would.
+  whether or not they list it. For a player or a lineup, so does a game that a renaming contradicts.
+  So it's 0 only if none would.
 - **The Total.** The plus-minus of a team's lineups, with "(five not established)", adds up to its
   Total's. If that has no Doubt, it's the sum of the team's final margins.
 - **Counted games.** Every game counts for both teams, except that `--clean` leaves it out for a team
   exactly when its points are in doubt or one of that team's fives isn't established.
+- **Renaming.** No row of a team is about one of its OLDs. A team that no `--rename` is for gets just
+  each game's own rows and doubts, whatever is renamed in others. Merging changes neither team's
+  points, nor the time and points of a player who's neither an OLD nor a NEW. It adds a problem
+  exactly when it leaves some five with fewer players, and takes none away.
 - **Exit codes.** Nothing is added up unless there's a game for every log, and the report is laid out
   from that sum. It exits with 2 exactly when it doesn't try to print a report, and with 0 exactly when
   it prints one and no log has problems.
@@ -186,8 +215,11 @@ Only tested:
   game's figures. Also spellings, the order of teams and rows, that the lineups' Time, For and Against
   add up to the Total's, which logs are refused, exit codes 1 and 3, and the printed report and CSV,
   including the `?`.
+- For `--rename`: reading its text, which ones are refused, that NEW gets just its own and its OLDs'
+  figures and Doubt, and none after an ejection, how the tables spell it, and a contradiction's line
+  and words.
 - That no log crashes it. Indexes and sums that aren't proved safe are checked as it runs.
 
 The tests compare whole reports with simulated games whose true lineups are known, and compare the
-players named and the marks with a search through every possible opening five. Random seasons are
-compared with a plain sum of their games' own totals.
+players named and the marks with a search through every possible opening five. Random seasons, with
+and without renames, are compared with a plain sum of their games' own totals.

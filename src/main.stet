@@ -13,10 +13,10 @@ import ./season_report
 // the plus-minus of every player and lineup.
 data Options {
   logs: List<cli.FileOrDash>,  // the play-by-play, or - for standard input
-  season: Bool,  // add up one or more logs
-  clean: Bool,  // with --season, leave out a team's games that are in doubt
-  csv: Bool,  // with --season, print the rows as CSV
-  rename: List<cli.AnyText>,  // with --season, add OLD's figures to NEW's in TEAM (may be repeated)
+  season: Bool,                // add up one or more logs
+  clean: Bool,                 // with --season, leave out a team's games that are in doubt
+  csv: Bool,                   // with --season, print the rows as CSV
+  rename: List<cli.AnyText>,   // with --season, add OLD's figures to NEW's in TEAM
 }
   where season or not (clean or csv), "--clean and --csv need --season",
     season or rename.is_empty(), "--rename needs --season"
