@@ -144,7 +144,8 @@ leaves it out. A renaming mends none of a log's own problems.
 ## What's proved, and what's tested
 
 The proofs begin with the plays that have been read, and end with the stints, totals and problems
-that the report is laid out from. They cover any run that finishes. Proved:
+that the report is laid out from. They cover any run that finishes. They take each name in a log to
+be a different player, so they don't notice one player under two names. Proved:
 
 - **Time.** A log is only read if its clock runs down, period after period. Every tenth of a second
   of the game is then in exactly one stint.
@@ -154,11 +155,12 @@ that the report is laid out from. They cover any run that finishes. Proved:
   substitutions. A stint with no time names those who were on at a play at that time, or else nobody
   while the points are in doubt.
 - **Ejections.** Once the clock has run on from a player's ejection, they're never shown on again.
-- **No guesses.** If a period's log is true, those it's taken to put on really were on. Anyone else
-  who makes a play or comes in during that period really was off.
-- **Free throws.** A stoppage's free throws count at its fouls in order, and each foul gets as many
-  as it awarded. That's always an earlier foul of the same kind, by the other team, at the same game
-  time. They count for nobody exactly when they don't match the fouls.
+- **No guesses.** If a period's rows are right and no substitution is missing, everyone who's shown
+  on the court really was on. Anyone who makes a play or comes in during that period really was off
+  the rest of the time, unless the period is disputed.
+- **Free throws.** Each counts at an earlier foul of the same kind, by the other team, at the same
+  game time. They go to those fouls in order, and each foul gets as many as it awarded. They count
+  for nobody exactly when they don't match the fouls.
 - **The margin.** A team's stints add up to the points in its plays. That's its final score, and so
   gives the final margin, or else a problem is listed and every total is marked. Its lineups, with
   the stints whose five isn't established, add up to the same margin.
@@ -170,33 +172,35 @@ that the report is laid out from. They cover any run that finishes. Proved:
   five. Any other gap could hold a player who makes no play and doesn't come in during its period,
   or a lineup made of all the gap's known players and such others.
 - **Problems.** A line is named for each period in which a team lacks five known players, for the
-  first play in it that's from the bench or brings in someone who's on, for each stoppage whose free
-  throws don't match, and for each final score that the plays miss. They're in order of line, and a
+  first play in it that's from the bench or brings in someone who's on, wherever free throws don't
+  match their fouls, and for each final score that the plays miss. They're in order of line, and a
   log with none of those faults has no problems.
 - **Exit codes.** A log that's refused exits with 2, and no report is written. One that's read is
   analyzed, and the report is laid out from that analysis. The exit code is then 3 if the report can't
   be written, and otherwise 1 or 0 by whether there are problems.
 
-For a season, the proofs take each game with its names replaced by the keys that they match by. For
-a team that has a `--rename`, a game's own figures and fives are those after its names are merged:
+A season's proofs begin once names have been matched across logs. For a team that has a `--rename`,
+"a game's figures" below means those after the renaming. Proved:
 
 - **Sums.** Each team has one row for each row that any of its counted games has. Its Games, Time, For
-  and Against are the sums of those games' own. None of those, nor its Doubt, depends on the order of
-  the games.
-- **Doubt.** A row's Doubt is how many of the team's counted games would mark it by the rule above,
-  whether or not they list it. For a player or a lineup, so does a game that a renaming contradicts.
-  So it's 0 only if none would.
+  and Against are the sums of those games' figures. None of those, nor its Doubt, depends on the
+  order of the games.
+- **Doubt.** A row's Doubt is how many of the team's counted games would mark it, whether or not
+  they list it. A game in which that team's renaming adds a problem marks all its players and lineups.
 - **The Total.** The plus-minus of a team's lineups, with "(five not established)", adds up to its
-  Total's. If that has no Doubt, it's the sum of the team's final margins.
+  Total's. If that has no Doubt, it's the sum of the counted games' final margins.
 - **Counted games.** Every game counts for both teams, except that `--clean` leaves it out for a team
   exactly when its points are in doubt or one of that team's fives isn't established.
-- **Renaming.** No row of a team is about one of its OLDs. A team that no `--rename` is for gets just
-  each game's own rows and doubts, whatever is renamed in others. Merging changes neither team's
-  points, nor the time and points of a player who's neither an OLD nor a NEW. It adds a problem
-  exactly when it leaves some five with fewer players, and takes none away.
-- **Exit codes.** Nothing is added up unless there's a game for every log, and the report is laid out
-  from that sum. It exits with 2 exactly when it doesn't try to print a report, and with 0 exactly when
-  it prints one and no log has problems.
+- **Renaming.** None of a team's OLDs has a row or is in one of its lineups. A renaming changes no
+  other team's figures or Doubt. Nor does it change a game's score, or the time and points in that
+  game of a player who's neither an OLD nor a NEW.
+- **A renaming's problems.** It takes no problem away, and adds one exactly when it leaves some stint
+  with fewer players. **That doesn't catch every contradiction.** If two of a player's names are on
+  together for no time and no points, there's no problem, and one name can fill a gap unmarked
+  ([REVIEWS.md](REVIEWS.md) has an example).
+- **Exit codes.** Nothing is added up unless there are as many games as logs, and the report is laid
+  out from that sum. It exits with 2 exactly when it doesn't try to print a report, and with 0 exactly
+  when it prints one and there are no problems.
 
 Only tested:
 
@@ -207,17 +211,17 @@ Only tested:
   of several stints with the same ten.
 - That the rule for marks leaves no total unmarked that could be different, and that, apart from
   an ejected player's, it marks no other.
-- Which line of a period or a stoppage a problem names, the later plays that don't fit, and the
-  problems' words.
+- Which of the lines involved a problem names, the later plays that don't fit, and the problems'
+  words.
 - The order of totals that tie on both plus-minus and time.
 - The printed report, including the marks on its stints and on "(five not established)".
-- In a season: that names match across logs, and that putting their keys in their place changes no
-  game's figures. Also spellings, the order of teams and rows, that the lineups' Time, For and Against
-  add up to the Total's, which logs are refused, exit codes 1 and 3, and the printed report and CSV,
-  including the `?`.
-- For `--rename`: reading its text, which ones are refused, that NEW gets just its own and its OLDs'
-  figures and Doubt, and none after an ejection, how the tables spell it, and a contradiction's line
-  and words.
+- In a season: that names match across logs, that each log's game goes under its own two teams, and
+  that it has the same figures there as in its own report. Also spellings, the order of teams and
+  rows, that the lineups' Time, For and Against add up to the Total's, which logs are refused, exit
+  codes 1 and 3, and the printed report and CSV, including the `?`.
+- For `--rename`: reading its text, which ones are refused, how the tables spell NEW, and a
+  contradiction's line and words. Also that NEW gets just its own and its OLDs' figures, and none
+  after an ejection, and that a renamed game gives that team the right lineups, Games and Doubt.
 - That no log crashes it. Indexes and sums that aren't proved safe are checked as it runs.
 
 The tests compare whole reports with simulated games whose true lineups are known, and compare the
