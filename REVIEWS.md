@@ -74,3 +74,63 @@ even though the figures are wrong.
   twice, the program's CSV as its input, and a full disk.
 - Names that differ in case, width, accents, apostrophes or script, and 21 faulty or odd renames.
 - Size: 1,230 games took 3 to 5 s, and 12,300 took 63 s.
+
+## 2027-01-06, at 2dde296
+
+A second review of the same code, so the bugs above still stand. Each input below is an edit of
+examples/season/a.csv.
+
+### Bugs
+
+**3. Some ways of typing an apostrophe make two players of one.** Make one copy with `O'Neal` for
+`Adams`, and another with `O´Neal` (U+00B4, which many European keyboards give). Run `--season` on both.
+
+- *Right:* one row, with 2 games and 20:00. NOTES.md says that names match whatever their "kind of
+  space, apostrophe or dash".
+- *Seen:* two rows of 1 game and 10:00, and each lineup twice, with a Doubt of 0 and exit 0. The same
+  goes for `` ` `` (U+0060), `′` (U+2032) and `ʻ` (U+02BB). Unicode doesn't call these apostrophes,
+  but scorers type them as such.
+- In one log it can also hide a gap. Spell Adams one way on line 3 and the other way on line 13,
+  and delete line 7. The report has `Baker / Chen / Diaz / O'Neal / O´Neal`, no problem, and exit 0.
+
+**4. A stand-in isn't refused if it's full-width or has an invisible character inside.** Delete line 7,
+and add `1,1:00,Owls,rebound,ＴＥＡＭ,` before the final scores.
+
+- *Right:* exit 2, as for `TEAM`. README.md refuses that stand-in, and NOTES.md says that names match
+  whatever their width or invisible characters.
+- *Seen:* exit 0. `ＴＥＡＭ` is the fifth opener, with 10:00 and +3, and `--clean` counts the game. So
+  is `Team` with U+200B inside it. `--rename "Owls:Adams=ＴＥＡＭ"` is accepted too. It's rare input.
+
+**5. A problem can name an empty row.** Add `1,1:00,Owls,ejection,Adams,` before the final scores, and
+three rows of `,,,,,` after them, as a spreadsheet may.
+
+- *Right:* line 20, the first final score. NOTES.md reports an ejected player "at the first row that
+  has them on once the clock has run".
+- *Seen:* line 24, the last empty row, or line 21 without the empty rows. It's slight: the figures are
+  right, and the problem also gives the ejection's line.
+
+### For the owner to decide
+
+**A dispute marks only one team, even where the row at fault changes the other's figures.** README.md
+says that it marks "that team". In both cases here the Elks are disputed and it exits with 1. But the
+Owls' figures are wrong with a Doubt of 0, and `--clean` counts the game for them.
+
+- **A foul logged after its stoppage's substitutions.** Move line 14 below the Owls' `sub`, and put
+  `1,6:00,Elks,sub,Novak,Silva` just before it. The report says that Novak fouls from the bench, yet
+  trusts that row's place for the free throws. Baker gets +3 and Flynn 0, for +5 and -2.
+- **A `sub` under the wrong team.** Change `Owls` to `Elks` on line 15. Baker gets 10:00 for 4:00,
+  and Flynn has no row.
+
+### Tried, with no other bug
+
+- 15,000 random seasons of three games, most with rows dropped, doubled, swapped, or given the wrong
+  team or player, against a separate model of README.md's rules. It compared each season's player and
+  lineup rows, with and without `--clean`, and one game's totals, marks and exit code. It compared
+  that game's stints too, unless some were disputed or had a point with no foul.
+- The same seasons with each log spelling its players its own way, renamed and reordered, which gave
+  the same rows. Renames that join real teammates never crashed it or changed the other team.
+- Odd arguments: a folder, pipes, closed input and output, file names with a dash, a line break or
+  invalid UTF-8, misplaced options, and thousands of logs with a limit of 64 open files.
+- Terminal codes in names, ditto marks, empty columns, and huge or oddly written final scores.
+- Size: 1,230 games full of gaps took 2 s, one club's 2,460 games 6 s, and 360 teams' 6,000 games
+  16 s and 630 MB.
