@@ -400,3 +400,66 @@ test "a new name can't send codes to the terminal" with scenarios {
     expect refused.exit_code == 2 and not refused.stderr.has(0x1b)
   })
 }
+
+const csv_header =
+  "team,kind,games,doubt,seconds,for,against,plus_minus,player1,player2,player3,player4,player5\n"
+
+// Saves a.csv under another name, with these rows in place of its foul and its substitution.
+fn write_with_stoppage(name: Str, rows: [Text]) {
+  stoppage = "1,6:00,Elks,foul,Novak,2\n1,6:00,Owls,sub,Baker,Flynn\n"
+  changed = rows.map(row => "1,6:00,{row}\n").join("")
+  scenarios.write_file(name, season_file("a.csv").replace(stoppage, changed))
+}
+
+test "a foul that's logged after both teams' substitutions disputes both" with scenarios {
+  with_season(() => {
+    write_with_stoppage("late.csv", [
+      "Owls,sub,Baker,Flynn", "Elks,sub,Novak,Silva", "Elks,foul,Novak,2",
+    ])
+    run = run_command("--season --csv late.csv")
+    expect run.exit_code == 1 and run.stderr.contains("late.csv: line 16: Owls: ")
+    expect run.stdout == csv_header + """
+      Elks,player,1,1,0,0,0,0,Moore,,,,
+      Elks,player,1,1,0,0,0,0,Novak,,,,
+      Elks,player,1,1,0,0,0,0,Okafor,,,,
+      Elks,player,1,1,0,0,0,0,Park,,,,
+      Elks,player,1,1,0,0,0,0,Reyes,,,,
+      Elks,player,1,1,0,0,0,0,Silva,,,,
+      Elks,unestablished,1,0,600,2,5,-3,,,,,
+      Elks,total,1,0,600,2,5,-3,,,,,
+      Owls,player,1,1,0,0,0,0,Adams,,,,
+      Owls,player,1,1,0,0,0,0,Baker,,,,
+      Owls,player,1,1,0,0,0,0,Chen,,,,
+      Owls,player,1,1,0,0,0,0,Diaz,,,,
+      Owls,player,1,1,0,0,0,0,Evans,,,,
+      Owls,player,1,1,0,0,0,0,Flynn,,,,
+      Owls,unestablished,1,0,600,5,2,3,,,,,
+      Owls,total,1,0,600,5,2,3,,,,,
+
+      """
+  })
+}
+
+test "a sub under the wrong team disputes both, but a foul before the other's sub doesn't"
+    with scenarios {
+  with_season(() => {
+    write_with_stoppage("wrong.csv", ["Elks,foul,Novak,2", "Elks,sub,Baker,Flynn"])
+    write_with_stoppage("near.csv", [
+      "Elks,sub,Novak,Silva", "Elks,foul,Novak,2", "Owls,sub,Baker,Flynn",
+    ])
+    run = run_command("--season --clean --csv wrong.csv near.csv")
+    expect run.exit_code == 1 and run.stderr.contains("wrong.csv: line 15: Owls: ")
+    expect run.stdout == csv_header + """
+      Owls,player,1,0,240,5,0,5,Baker,,,,
+      Owls,player,1,0,600,5,2,3,Adams,,,,
+      Owls,player,1,0,600,5,2,3,Chen,,,,
+      Owls,player,1,0,600,5,2,3,Diaz,,,,
+      Owls,player,1,0,600,5,2,3,Evans,,,,
+      Owls,player,1,0,360,0,2,-2,Flynn,,,,
+      Owls,lineup,1,0,240,5,0,5,Adams,Baker,Chen,Diaz,Evans
+      Owls,lineup,1,0,360,0,2,-2,Adams,Chen,Diaz,Evans,Flynn
+      Owls,total,1,0,600,5,2,3,,,,,
+
+      """
+  })
+}
