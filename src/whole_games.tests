@@ -264,3 +264,45 @@ test "when a play is lost from the log, all that's stated is true" (seed: u32, c
   _ = played.rows.remove(at)
   _ = played.check_facts()
 }
+
+// Checks the facts of a log with a misplaced row, if the rows of the team that it's under show
+// that.
+fn Match.check_if_noticed(self, row: Str) {
+  logged = log.read(@rows.join("\n"))
+  team = row.split(',').list()[2]
+  if analyze(logged).findings.any(it => logged.names.of(it.team) == team) { _ = @check_facts() }
+}
+
+test "when a play is logged after its stoppage's substitutions, all that's stated is true" (
+  seed: u32,
+) {
+  played = play(seed, true)
+  for at, row in played.rows {
+    cells = row.split(',').list()
+    if cells[3] is not "made" | "foul" { continue }
+    time = "{cells[0]},{cells[1]},"
+    subs = played.rows[at + 1..].find_where(
+      it => not (it.starts_with(time) and it.contains(",sub,"))
+    ) else panic("the final scores come last")
+    if subs < 2 { continue }
+
+    var late = copy played
+    _ = late.rows.remove(at)
+    late.rows.insert(at + subs, row)
+    late.check_if_noticed(row)
+  }
+}
+
+test "when a sub is logged under the wrong team, all that's stated is true" (
+  seed: u32,
+  choice: u16,
+) {
+  var played = play(seed, true)
+  subs = List.filled_by(played.rows.size, at => at).filter(at => played.rows[at].contains(",sub,"))
+  if subs.is_empty() { return }
+  at = subs[choice % subs.size]
+  var cells = played.rows[at].split(',').map(cell => "{cell}")
+  cells[2] = if cells[2] == team_names[0] { team_names[1] } else { team_names[0] }
+  played.rows[at] = cells.join(",")
+  played.check_if_noticed(played.rows[at])
+}
