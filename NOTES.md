@@ -50,6 +50,9 @@
   the first unreadable row is reported.
 - So does a cell with a line break and as many commas as a row, since stray quotes may have hidden
   rows in it.
+- A team with a gap keeps that problem when the other team's dispute spreads to it.
+- For a `sub` that may be under the wrong team, the log gives the other team a name in any row but a
+  `timeout`, `start` or `final`. So a `technical` or an `ejection` counts, even a coach's.
 - A later gap marks an ejected player's totals like anyone else's, though they couldn't fill it.
 - Players and lineups are listed by plus-minus, then by time, then by name.
 - In a season, "by name" means by the spelling that its tables show, which also orders the names in

@@ -76,8 +76,14 @@ total counts only the stints that the player or lineup is known to be in.
 |-|-|
 | shows fewer than five openers | Names those it shows, with `?` for the rest. Marks the players and lineups that could fill the gap. An `on` row settles it. |
 | shows more than five openers, a play from the bench, someone coming in who's already on, or an ejected player on once the clock has run | Shows that team as `? (disputed)` for the whole period, and marks all its totals. |
+| disputes a team's period, in which that team also has a late play or a `sub` that may be the other's (see below) | Disputes the period for the other team too. Unless it's disputed already, lists a problem for it at the first such row. |
 | has free throws that don't match their fouls | Puts each made one in a stint with no time and no players. If there's any such point, it marks every plus-minus. |
 | has plays that don't add up to the final score | Gives both numbers, and marks every plus-minus. |
+
+A late play is a `made`, or a `foul` that awards free throws, by a player who was subbed out in that
+period and isn't back, after a `sub` by the other team at the same clock time. A `sub` may be the
+other team's if it takes off a name that the log, anywhere, also gives to a player of that team.
+**Any other dispute marks only one team,** even if the row at fault changed the other's figures.
 
 A mistake that leaves a consistent log can't be noticed, such as a missing substitution whose
 incoming player does nothing for the rest of the period, or a misspelled name in a period that shows
@@ -150,7 +156,8 @@ be a different player, so they don't notice one player under two names. Proved:
 - **Time.** A log is only read if its clock runs down, period after period. Every tenth of a second
   of the game is then in exactly one stint.
 - **Who was on.** A team's period is disputed exactly when it has more than five openers, a play from
-  the bench, someone coming in who's already on, or an ejected player on once the clock has run.
+  the bench, someone coming in who's already on, or an ejected player on once the clock has run, or
+  when the other team has one of those and also a late play or a `sub` that may be this team's.
   Otherwise, whenever the clock runs, its stint names exactly the period's openers as changed by the
   substitutions. A stint with no time names those who were on at a play at that time, or else nobody
   while the points are in doubt.
@@ -172,9 +179,10 @@ be a different player, so they don't notice one player under two names. Proved:
   five. Any other gap could hold a player who makes no play and doesn't come in during its period,
   or a lineup made of all the gap's known players and such others.
 - **Problems.** A line is named for each period in which a team lacks five known players, for the
-  first play in it that's from the bench or brings in someone who's on, wherever free throws don't
-  match their fouls, and for each final score that the plays miss. They're in order of line, and a
-  log with none of those faults has no problems.
+  first play in it that's from the bench or brings in someone who's on, for the first row by which
+  the other team's dispute spreads to it, wherever free throws don't match their fouls, and for each
+  final score that the plays miss. They're in order of line, and a log with none of those faults has
+  no problems.
 - **Exit codes.** A log that's refused exits with 2, and no report is written. One that's read is
   analyzed, and the report is laid out from that analysis. The exit code is then 3 if the report can't
   be written, and otherwise 1 or 0 by whether there are problems.
@@ -205,8 +213,9 @@ A season's proofs begin once names have been matched across logs. For a team tha
 Only tested:
 
 - Reading rows into plays: which events show a player on the court, what counts as a name, the
-  matching of names, line numbers, that no row is lost, and that a good log is accepted. The proofs
-  also take a play's points, and which of two values is a team's, as the code has them.
+  matching of names, which names both teams have, line numbers, that no row is lost, and that a good
+  log is accepted. The proofs also take a play's points, and which of two values is a team's, as the
+  code has them.
 - That stints are in order and aren't split without a change, and that each point is in the right one
   of several stints with the same ten.
 - That the rule for marks leaves no total unmarked that could be different, and that, apart from

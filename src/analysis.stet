@@ -63,6 +63,11 @@ spec fn has_five_throughout(plays: [Play], team: Team) -> Bool {
   every at in 0..plays.size { has_five(plays, period_around(plays, at), team) }
 }
 
+spec fn are_reported(findings: [Finding], plays: [Play], team: Team, done: Int) -> Bool {
+  done <= plays.size
+    and every at in 0..done { is_reported(findings, plays, period_around(plays, at), team) }
+}
+
 pub fn analyze(game: Game) -> Analysis {
   proved require is_whole_game(game.plays)
 
@@ -142,8 +147,7 @@ pub fn analyze(game: Game) -> Analysis {
     }
   }
 
-  first = follow_game(game.plays, :first)
-  second = follow_game(game.plays, :second)
+  PerTeam { first, second } = follow_game(game.plays)
   credits = free_throws.credit(game.plays)
   wrong_finals = check_final_score(game)
 
@@ -186,35 +190,48 @@ pub fn analyze(game: Game) -> Analysis {
 }
 
 // Changes between periods aren't logged, so each period is worked out from its own plays.
-fn follow_game(plays: [Play], team: Team) -> Rotation {
-  claim result.fives.size == plays.size
-  claim every at, five in result.fives { five.is_true_to(plays, team, at) }
-  claim result.findings.is_empty() == has_five_throughout(plays, team)
-  claim every at in 0..plays.size {
-    is_reported(result.findings, plays, period_around(plays, at), team)
-  }
+fn follow_game(plays: [Play]) -> PerTeam<Rotation> {
+  claim result.first.fives.size == plays.size and result.second.fives.size == plays.size
+  claim every at, five in result.first.fives { five.is_true_to(plays, :first, at) }
+  claim every at, five in result.second.fives { five.is_true_to(plays, :second, at) }
+  claim (result.first.findings.is_empty() and result.second.findings.is_empty())
+    == (has_five_throughout(plays, :first) and has_five_throughout(plays, :second))
+  claim are_reported(result.first.findings, plays, :first, plays.size)
+  claim are_reported(result.second.findings, plays, :second, plays.size)
 
-  var whole = Rotation { fives: [], findings: [] }
+  var first = Rotation { fives: [], findings: [] }, second = Rotation { fives: [], findings: [] }
   ejections = Ejections.of(plays)
   periods = plays.chunks_by(play => play.period)
   for nth, period in periods {
     // The fives so far end where a period does, and the periods that are left begin there.
-    invariant is_between_periods(plays, whole.fives.size)
-      and identical(periods[nth..], plays[whole.fives.size..].chunks_by(play => play.period))
-    invariant whole.findings.is_empty()
-      == every at in 0..whole.fives.size { has_five(plays, period_around(plays, at), team) }
+    invariant is_between_periods(plays, first.fives.size)
+      and identical(periods[nth..], plays[first.fives.size..].chunks_by(play => play.period))
+    invariant second.fives.size == first.fives.size
+    invariant every at, five in first.fives { five.is_true_to(plays, :first, at) }
+    invariant every at, five in second.fives { five.is_true_to(plays, :second, at) }
+    invariant are_reported(first.findings, plays, :first, first.fives.size)
+    invariant are_reported(second.findings, plays, :second, first.fives.size)
+    invariant (first.findings.is_empty() and second.findings.is_empty())
+      == every at in 0..first.fives.size {
+        has_five(plays, period_around(plays, at), :first)
+          and has_five(plays, period_around(plays, at), :second)
+      }
 
-    spec start = whole.fives.size
-    spec earlier = whole.findings
-    proof next_chunk_is_a_period(plays, whole.fives.size, periods[nth..])
-    rotation = court.follow(period, team, ejections)
-    whole.fives += rotation.fives
-    whole.findings += rotation.findings
+    spec start = first.fives.size
+    proof next_chunk_is_a_period(plays, start, periods[nth..])
     prove identical(period_around(plays, start), period)
-    proof periods_stay_reported(earlier, whole.findings, plays, team, start)
+    both = court.follow_both(period, ejections)
+    spec of_first = first.findings
+    spec of_second = second.findings
+    first.fives += both.first.fives
+    first.findings += both.first.findings
+    second.fives += both.second.fives
+    second.findings += both.second.findings
+    proof periods_stay_reported(of_first, first.findings, plays, :first, start)
+    proof periods_stay_reported(of_second, second.findings, plays, :second, start)
   }
 
-  whole
+  PerTeam { first, second }
 }
 
 fn check_final_score(game: Game) -> List<Finding> {

@@ -112,3 +112,51 @@ test "problems of every kind are listed by line, whichever team or step they com
     (19, 2, :second),
   ]
 }
+
+// B's problems, in a game that opens with these players. With five for A, `rows` begin at line 14.
+fn problems_of_b(rows: [Text], openers: Str = "pqrst") -> List<(Int, Problem)> {
+  found = analyze(game_of(on(1, "A", "abcde") + on(1, "B", openers) + rows))
+  found.findings
+    .filter(it => it.team == :second and it.problem is not :free_throw_not_taken(_))
+    .map(it => (it.line, it.problem))
+}
+
+const both_sub: List<Text> = ["1,5:00,B,sub,p,u", "1,5:00,A,sub,a,f"]
+
+test "a late basket or shooting foul disputes the other team too, in that period alone" {
+  late = each("1,5:00,A,made,a,2", "1,5:00,A,foul,a,1")
+  rows = both_sub + ["1,5:00,A,steal,a,", late, late, "2,12:00,,start,,"] + usual_ten(2)
+  expect problems_of_b(rows) == [(17, :opponent_plays_late("a"))]
+  expect stints_of(rows).map(it => it.contains("disputed disputed")) == [true, true, false]
+}
+
+test "any other play from the bench disputes just its own team" {
+  rows: List<Text> = each(
+    both_sub + ["1,5:00,A,foul,a,0"],
+    both_sub + ["1,5:00,A,missed,a,"],
+    both_sub + ["1,5:00,A,technical,a,1", "1,5:00,A,steal,a,"],
+    both_sub + ["1,4:59.9,A,made,a,2"],
+    both_sub + ["1,5:00,A,made,g,2"],
+    both_sub + ["1,5:00,A,sub,b,a", "1,5:00,A,made,a,2", "1,5:00,A,steal,b,"],
+    ["1,5:00,A,sub,a,f", "1,5:00,A,made,a,2", "1,5:00,B,sub,p,u"],
+  )
+  expect problems_of_b(rows) == []
+  expect stints_of(rows).all(it => it.contains("disputed") and not it.contains("disputed disputed"))
+}
+
+test "a disputed team's sub disputes the other team, if the log ever gives that the name" {
+  row = each("B,steal,X,", "B,sub,p,X", "B,technical,X,", "B,ejection,X,")
+  rows = ["1,5:00,A,sub,x,f", "1,4:00,A,sub,q,g", "2,12:00,,start,,"] + on(2, "B", "pqrs")
+  expect problems_of_b(rows + ["2,9:00,{row}"])[0] == (14, :opponent_subs_namesake("x"))
+}
+
+test "a shared name disputes nothing unless a disputed team takes it off" {
+  expect problems_of_b(["1,5:00,A,sub,a,f"], "aqrst") == []
+  expect problems_of_b(["1,5:00,A,sub,x,p", "1,4:00,B,timeout,x,"]) == []
+}
+
+test "a team that's disputed already gets no more problems, and one with a gap keeps that" {
+  expect problems_of_b(["1,5:00,A,sub,p,f"], "pqrstu") is [(14, :too_many_openers(_))]
+  expect problems_of_b(["1,5:00,A,sub,p,f"], "pqrs")
+    is [(2, :too_few_openers(_)), (13, :opponent_subs_namesake(_))]
+}

@@ -1,9 +1,10 @@
-// Works out which of a team's players were on the court at each play of a period.
+// Works out which of each team's players were on the court at each play of a period.
 part proofs/court
 
 import ./ejections { Ejections, is_ejected }
 import ./findings { Finding, Opener, names_line }
-import ./game { Play, Player, Team, period_around, period_start }
+import ./crossings { crosses_over, is_first_crossing }
+import ./game { PerTeam, Play, Player, Team, period_around, period_start }
 
 pub const team_size = 5
 
@@ -102,7 +103,18 @@ pub spec fn is_contradicted(plays: [Play], period: [Play], team: Team) -> Bool {
   }
 }
 
-// The log establishes five players throughout the period.
+// The other team's rows contradict each other, and one of them bears on this team's figures.
+spec fn is_implicated(plays: [Play], period: [Play], team: Team) -> Bool {
+  is_contradicted(plays, period, team.opponent())
+    and any at in 0..period.size { crosses_over(period, team.opponent(), at) }
+}
+
+pub spec fn is_disputed(plays: [Play], period: [Play], team: Team) -> Bool {
+  opaque
+  is_contradicted(plays, period, team) or is_implicated(plays, period, team)
+}
+
+// The team's own rows establish five players throughout the period.
 pub spec fn has_five(plays: [Play], period: [Play], team: Team) -> Bool {
   opaque
   not is_contradicted(plays, period, team) and any five: Set<Player> {
@@ -117,7 +129,12 @@ spec fn is_first_clash(period: [Play], team: Team, at: Int) -> Bool {
 }
 
 // A period that lacks five has one of its lines named, and so does its first play that doesn't fit.
-pub spec fn is_reported(findings: [Finding], plays: [Play], period: [Play], team: Team) -> Bool {
+spec fn are_own_faults_reported(
+  findings: [Finding],
+  plays: [Play],
+  period: [Play],
+  team: Team,
+) -> Bool {
   opaque
   (has_five(plays, period, team) or any play in period { names_line(findings, team, play.line) })
     and every at, play in period {
@@ -125,22 +142,68 @@ pub spec fn is_reported(findings: [Finding], plays: [Play], period: [Play], team
     }
 }
 
+// So does a period that's only disputed by the other team's rows, at the first that bears on it.
+pub spec fn is_reported(findings: [Finding], plays: [Play], period: [Play], team: Team) -> Bool {
+  opaque
+  are_own_faults_reported(findings, plays, period, team) and every at, play in period {
+    if is_first_crossing(period, team.opponent(), at)
+        and is_contradicted(plays, period, team.opponent())
+        and not is_contradicted(plays, period, team) {
+      names_line(findings, team, play.line)
+    }
+  }
+}
+
 // In a whole game's plays, the log establishes that the player is on as the one at `at` begins.
 pub spec fn is_shown(plays: [Play], team: Team, player: Player, at: Int) -> Bool {
   require 0 <= at < plays.size
 
   period = period_around(plays, at)
-  not is_contradicted(plays, period, team)
-    and is_on(period, team, player, at - period_start(plays, at))
+  not is_disputed(plays, period, team) and is_on(period, team, player, at - period_start(plays, at))
 }
 
 // It names all those whom the log establishes at this play of the game, and nobody else.
 pub spec fn Five.is_true_to(self, plays: [Play], team: Team, at: Int) -> Bool {
   0 <= at < plays.size
-    and (self is :disputed(_)) == is_contradicted(plays, period_around(plays, at), team)
+    and (self is :disputed(_)) == is_disputed(plays, period_around(plays, at), team)
     and every player: Player { @has(player) == is_shown(plays, team, player, at) }
 }
 
+// It has a five for each play, which is disputed or else names just those whom the log puts on.
+pub spec fn Rotation.is_of(self, plays: [Play], period: [Play], team: Team) -> Bool {
+  @fives.size == period.size and every at, five in @fives {
+    (five is :disputed(_)) == is_disputed(plays, period, team)
+      and (five is :disputed(_)
+        or every player: Player { five.has(player) == is_on(period, team, player, at) })
+  }
+}
+
+pub fn follow_both(period: [Play], ejections: Ejections) -> PerTeam<Rotation> {
+  require period.size > 0
+  claim every team: Team { result.of(team).is_of(ejections.plays, period, team) }
+  claim every team: Team {
+    is_reported(result.of(team).findings, ejections.plays, period, team)
+  }
+
+  claim (result.first.findings.is_empty() and result.second.findings.is_empty())
+    == (has_five(ejections.plays, period, :first) and has_five(ejections.plays, period, :second))
+
+  first = follow(period, :first, ejections)
+  second = follow(period, :second, ejections)
+  match (first.fives[0], second.fives[0]) {
+    (:disputed(_), :shown(_)) => PerTeam { first, second: share_dispute(period, :second, second) }
+    (:shown(_), :disputed(_)) => PerTeam { first: share_dispute(period, :first, first), second }
+    else => PerTeam { first, second }
+  }
+}
+
+// Disputes the team's period too, if a row of its disputed opponent bears on it.
+fn share_dispute(period: [Play], team: Team, take own: Rotation) -> Rotation {
+  finding = crossings.find(period, team.opponent()) else return own
+  disputed(period, team, own.findings + [finding])
+}
+
+// Goes by the team's own rows alone.
 pub fn follow(period: [Play], team: Team, ejections: Ejections) -> Rotation {
   require period.size > 0
   claim result.fives.size == period.size
@@ -163,7 +226,7 @@ pub fn follow(period: [Play], team: Team, ejections: Ejections) -> Rotation {
   // No gap or contradiction goes unreported.
   claim result.findings.is_empty() == every five in result.fives { five.is_complete() }
   claim result.findings.is_empty() == has_five(ejections.plays, period, team)
-  claim is_reported(result.findings, ejections.plays, period, team)
+  claim are_own_faults_reported(result.findings, ejections.plays, period, team)
 
   openers = find_openers(period, team)
   opening = Set.of(names_of(openers))

@@ -12,6 +12,9 @@ pub type Problem =
   | not_on_court(Player)
   | already_on_court(Player)
   | on_after_ejection(player: Player, ejection_line: Int)
+  // These two are rows of the other team, in a period that's disputed for it.
+  | opponent_plays_late(Player)
+  | opponent_subs_namesake(Player)
   | free_throw_not_awarded(FoulKind)
   | free_throw_not_taken(FoulKind)
   | wrong_final_score(stated: Int, from_plays: Int)
@@ -41,6 +44,11 @@ pub fn Finding.describe(self, team: Str) -> Text {
     :already_on_court(player) => "{player} comes in while on the court, {disputed}"
     :on_after_ejection(player, ejection_line) =>
       "{player} is on the court after being ejected at line {ejection_line}, {disputed}"
+    :opponent_plays_late(player) =>
+      "its substitution at this time may belong after this play by its opponent {player}, who's on "
+        + "the bench, {disputed}"
+    :opponent_subs_namesake(player) =>
+      "this substitution for {player} may be its own, and not its disputed opponent's, {disputed}"
     :free_throw_not_awarded(kind) =>
       "no earlier {kind.name} foul at this clock time awards this free throw, {uncredited(kind)}"
     :free_throw_not_taken(kind) =>

@@ -56,6 +56,7 @@ pub data Play {
   team: Team?,      // None for what belongs to neither, such as the start or end of a period.
   player: Player?,  // Who this shows to be on the court. In a substitution, it's who leaves.
   action: Action,
+  has_namesake: Bool = false,  // The log also gives `player`'s name to one of the other team.
 } where action is not :substitution(_) or player is not none
 
 pub fn Play.points(self, team: Team) -> Int {
@@ -86,6 +87,8 @@ pub fn Play.needs(self, team: Team, player: Player) -> Bool { @team == team and 
 pub fn Play.brings_in(self, team: Team, player: Player) -> Bool {
   @team == team and @action is :substitution(enters) and enters == player
 }
+
+pub fn Play.is_sub_by(self, team: Team) -> Bool { @team == team and @action is :substitution(_) }
 
 pub fn Play.takes_out(self, team: Team, player: Player) -> Bool {
   @action is :substitution(_) and @needs(team, player)

@@ -4,7 +4,7 @@ import ./clock
 import ./game {
   Action, FinalScore, FoulKind, Game, PerTeam, Play, Player, Team, is_in_order, is_whole_game,
 }
-import ./names
+import ./names { NameKey }
 
 // A log that doesn't follow the format. One that follows it may still contradict itself.
 pub data Unreadable { line: Int, reason: Text }
@@ -45,7 +45,8 @@ data Row {
 // The game, as far as it has been read.
 type Draft {
   team_names: List<Text> = [],
-  spellings: Map<(Team, Text), Player> = Map(),
+  spellings: Map<(Team, NameKey), Player> = Map(),
+  given_technicals: Set<(Team, NameKey)> = Set(),  // No play names these, who may be on the bench.
   plays: List<Play> = [],
   finals: Map<Team, FinalScore> = Map(),
 }
@@ -199,6 +200,7 @@ fn Draft.add_play(edit self, row: Row) {
   is_shown = row.event.shows_player_on_court and not row.player.is_empty()
   player: Player? = if is_shown { @player(row, team, row.player) } else { none }
   action = @action(row, team)
+  if row.event == :technical { @given_technicals.add((team, names.key(row.player))) }
   @plays.push(Play {
     line: row.line,
     period: row.period,
@@ -272,5 +274,23 @@ fn Draft.finish(take self, line: Int) -> Game {
   final = PerTeam { first, second }
 
   @end_period(line)
-  Game { names: PerTeam { first: @team_names[0], second: @team_names[1] }, plays: @plays, final }
+  namesakes = @namesakes()
+  var plays = take @plays
+  for edit play in plays {
+    play.has_namesake =
+      play.team is some(team) and play.player is some(player) and namesakes.has((team, player))
+  }
+
+  Game { names: PerTeam { first: @team_names[0], second: @team_names[1] }, plays, final }
+}
+
+// The players whose name the log also gives to one of the other team.
+fn Draft.namesakes(self) -> Set<(Team, Player)> {
+  var namesakes = Set<(Team, Player)>()
+  for (team, key), player in @spellings {
+    opponent = (team.opponent(), copy key)
+    if @spellings.has(opponent) or @given_technicals.has(opponent) { namesakes.add((team, player)) }
+  }
+
+  namesakes
 }

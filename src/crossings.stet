@@ -1,0 +1,80 @@
+// The rows of a disputed team that may have changed the other team's figures too.
+import ./clock
+import ./findings { Finding }
+import ./game { Play, Player, Team }
+
+// Before the play at `at`, the player was subbed out and hasn't come back.
+spec fn has_left(period: [Play], team: Team, player: Player, at: Int) -> Bool {
+  require 0 <= at <= period.size
+
+  any exit in 0..at {
+    period[exit].takes_out(team, player)
+      and every later in exit..at { not period[later].brings_in(team, player) }
+  }
+}
+
+// A basket, or a foul that awards free throws, by someone who has left, after the other team's
+// substitution at the same clock time. It may really have come before that substitution.
+spec fn is_late(period: [Play], team: Team, at: Int) -> Bool {
+  require 0 <= at < period.size
+
+  play = period[at]
+  (play.action is :basket(_) or (play.action is :foul(_, awarded) and awarded > 0))
+    and play.team == team
+    and play.player is some(player)
+    and has_left(period, team, player, at)
+    and any earlier in 0..at {
+      period[earlier].is_sub_by(team.opponent()) and period[earlier].clock == play.clock
+    }
+}
+
+// The team's play is late, or is a substitution that may be the other team's.
+pub spec fn crosses_over(period: [Play], team: Team, at: Int) -> Bool {
+  require 0 <= at < period.size
+
+  is_late(period, team, at) or (period[at].is_sub_by(team) and period[at].has_namesake)
+}
+
+pub spec fn is_first_crossing(period: [Play], team: Team, at: Int) -> Bool {
+  0 <= at < period.size
+    and crosses_over(period, team, at)
+    and every earlier in 0..at { not crosses_over(period, team, earlier) }
+}
+
+// The other team's problem at the first of this team's plays that crosses over.
+pub fn find(period: [Play], team: Team) -> Finding? {
+  claim (result is not none) == any at in 0..period.size { crosses_over(period, team, at) }
+  claim if result is some(finding) {
+    finding.team == team.opponent() and every at, play in period {
+      if is_first_crossing(period, team, at) { finding.line == play.line }
+    }
+  }
+
+  var benched = Set<Player>(), opponent_subs = Set<clock.Reading>()
+  for at, play in period {
+    invariant every earlier in 0..at { not crosses_over(period, team, earlier) }
+    invariant every player: Player { benched.has(player) == has_left(period, team, player, at) }
+    invariant every reading: clock.Reading {
+      opponent_subs.has(reading) == any earlier in 0..at {
+        period[earlier].is_sub_by(team.opponent()) and period[earlier].clock == reading
+      }
+    }
+
+    if play.is_sub_by(team.opponent()) { opponent_subs.add(play.clock) }
+    if play.team != team { continue }
+    player = play.player else continue
+    match play.action {
+      :substitution(_) if play.has_namesake =>
+        return Finding.at(play, team.opponent(), :opponent_subs_namesake(player))
+      :substitution(enters) => {
+        benched.add(player)
+        benched.swap_remove(enters)
+      }
+      :basket(_) | :foul(_, 1..=3) if benched.has(player) and opponent_subs.has(play.clock) =>
+        return Finding.at(play, team.opponent(), :opponent_plays_late(player))
+      :basket(_) | :foul(_, _) | :free_throw(_, _) | :ejection(_) | :other => {}
+    }
+  }
+
+  none
+}
