@@ -463,3 +463,22 @@ test "a sub under the wrong team disputes both, but a foul before the other's su
       """
   })
 }
+
+test "a season refuses a log that's been saved again" with scenarios {
+  with_season(() => {
+    original = season_file("a.csv")
+    var exported = "\u{feff}\"Team\",period,clock,Event, player,detail,Note\r\n"
+    for line in original.lines()[1..] {
+      [period, clock, team, event, player, detail] = line.split(',').list() else panic("six cells")
+      note = if player == "Adams" and event == "made" { "checked" } else { "" }
+      exported.add("\"{team}\",{period},{clock},{event}, {player},{detail},{note}\r\n")
+    }
+
+    saved = each(original.replace("\n", "\r\n"), original + "\n", exported + ",,,,,,\r\n\r\n")
+    scenarios.write_file("saved.csv", saved)
+    expect run_command("--season a.csv saved.csv") == CommandResult {
+      exit_code: 2,
+      stderr: "plusminus: saved.csv: the same as a.csv, so its game would count twice\n",
+    }
+  })
+}
