@@ -1,4 +1,5 @@
 // These tests run the real main on a simulated machine.
+import random
 import server/scenarios { CommandResult, run_command }
 import ./logs { squeezed }
 
@@ -479,6 +480,51 @@ test "a season refuses a log that's been saved again" with scenarios {
     expect run_command("--season a.csv saved.csv") == CommandResult {
       exit_code: 2,
       stderr: "plusminus: saved.csv: the same as a.csv, so its game would count twice\n",
+    }
+  })
+}
+
+// One of the ways that a spreadsheet or an editor might write these rows, which begin with a
+// header.
+fn saved_somehow(edit rng: random.Rng, rows: [List<Text>]) -> Text {
+  var columns = List.filled_by(6 + rng.below(3), at => at)
+  rng.shuffle(edit columns)
+  ending = if rng.chance(0.5) { "\n" } else { "\r\n" }
+  var text = if rng.chance(0.5) { "\u{feff}" } else { "" }
+  for at, row in rows {
+    var cells = List<Text>()
+    for column in columns {
+      var cell = if column < 6 { copy row[column] } else { "note {column} {rng.below(9)}" }
+      if at == 0 and rng.chance(0.5) { cell = cell.upper_ascii() }
+      cell = " ".repeat(rng.below(2)) + cell.replace("\n", ending) + " ".repeat(rng.below(2))
+      cells.push(if cell.has('\n') or rng.chance(0.3) { "\"{cell}\"" } else { cell })
+    }
+
+    text.add(cells.join(",") + ending)
+    while rng.chance(0.1) {
+      text.add(",".repeat(rng.below(2) * (columns.size - 1)) + ending)
+    }
+  }
+
+  text
+}
+
+test "two logs both count just when their rows differ, however they're saved" (seed: u32)
+    with scenarios {
+  with_tool(() => {
+    var rng = random.new(seed)
+    var rows = season_file("a.csv").lines().map(line => line.split(',').map(cell => "{cell}"))
+    rows.insert(13, ["1", "7:00", "Owls", "timeout", "", "full\nlength"])
+    scenarios.write_file("first.csv", saved_somehow(edit rng, rows))
+    scenarios.write_file("same.csv", saved_somehow(edit rng, rows))
+    (column, edited) =
+      [(0, "01"), (1, "7:01"), (2, ""), (3, "Timeout"), (4, "x"), (5, "full")][rng.below(6)]
+    rows[13][column] = edited
+    scenarios.write_file("edited.csv", saved_somehow(edit rng, rows))
+
+    expect run_command("--season first.csv edited.csv same.csv") == CommandResult {
+      exit_code: 2,
+      stderr: "plusminus: same.csv: the same as first.csv, so its game would count twice\n",
     }
   })
 }
