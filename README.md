@@ -120,9 +120,11 @@ with the team that has the most games.
   are problems, the games and the problems go to standard error. Names aren't escaped, so a
   spreadsheet may take one that starts with `=` for a formula.
 
-It exits with 1 if any log has problems, even one that's left out. If any can't be read, or two have
-the same bytes, it names each of them, prints no report and exits with 2. **An edited copy of a log
-isn't noticed,** even if only its line endings differ, so its game counts twice.
+It exits with 1 if any log has problems, even one that's left out. If any can't be read, or two are
+copies, it names each of them, prints no report and exits with 2. Two logs are copies if their six
+columns have the same text, row for row. Line endings, a byte order mark, quoting, blank rows, spaces
+around cells, other columns, and the header's order and case don't matter. **Any other edit isn't
+noticed,** even `09:00` for `9:00`, so that game counts twice.
 
 ### One player under two spellings
 
@@ -199,6 +201,8 @@ A season's proofs begin once names have been matched across logs. For a team tha
   Total's. If that has no Doubt, it's the sum of the counted games' final margins.
 - **Counted games.** Every game counts for both teams, except that `--clean` leaves it out for a team
   exactly when its points are in doubt or one of that team's fives isn't established.
+- **Copies.** No two logs with the same rows are both added up. Reading a log's rows apart from how its
+  file was saved is only tested.
 - **Renaming.** None of a team's OLDs has a row or is in one of its lineups. A renaming changes no
   other team's figures or Doubt. Nor does it change a game's score, or the time and points in that
   game of a player who's neither an OLD nor a NEW.

@@ -161,4 +161,5 @@ pub data Game {
   names: PerTeam<Text>,
   plays: List<Play>,  // Each period begins with a play for its start, and ends with one at 0:00.
   final: PerTeam<FinalScore>,
+  transcript: Text,  // The text of the log's rows, which is the same however its file was saved.
 }

@@ -9,6 +9,8 @@ import ./names { NameKey }
 // A log that doesn't follow the format. One that follows it may still contradict itself.
 pub data Unreadable { line: Int, reason: Text }
 
+const columns: List<Text> = ["period", "clock", "team", "event", "player", "detail"]
+
 // Someone on the bench, or a coach, can get a technical foul, be ejected or call a timeout.
 table Event            | shows_player_on_court: Bool {
   start                | false
@@ -56,7 +58,7 @@ type Draft {
 pub fn read(bytes: [u8]) -> Game {
   claim if succeeds { is_whole_game(result.plays) }
 
-  var draft = Draft {}, last_line = 1
+  var draft = Draft {}, transcript = "", last_line = 1
   {
     var reader = csv.named_reader(decode(bytes), ',')
     reader.rename_columns(name => name.trim().lower_ascii())
@@ -64,13 +66,15 @@ pub fn read(bytes: [u8]) -> Game {
     while reader.next() {
       last_line = reader.line
       check_quotes(reader)
-      if not reader.row.all(cell => cell.is_blank()) { draft.add(parse_row(reader)) }
+      if reader.row.all(cell => cell.is_blank()) { continue }
+      draft.add(parse_row(reader))
+      transcribe(edit transcript, reader)
     }
   } catch csv.ParseError(e) {
     fail Unreadable { line: e.line, reason: "{e.kind.message()}" }
   }
 
-  draft.finish(last_line)
+  draft.finish(last_line, transcript)
 }
 
 fn decode(bytes: [u8]) -> Str {
@@ -82,7 +86,7 @@ fn decode(bytes: [u8]) -> Str {
 }
 
 fn check_header(reader: csv.Reader) {
-  for column in ["period", "clock", "team", "event", "player", "detail"] {
+  for column in columns {
     if not reader.names.any(name => name == column) {
       fail Unreadable { line: reader.line, reason: "the header has no '{column}' column" }
     }
@@ -100,6 +104,12 @@ fn check_quotes(reader: csv.Reader) {
 
 fn cell(reader: csv.Reader, column: Str) -> Str {
   names.trim(reader.get(column) else panic("the header was checked"))
+}
+
+// Adds the row's six cells as CSV. A line break inside a cell changes with the file's own.
+fn transcribe(edit transcript: Text, reader: csv.Reader) {
+  cells = columns.map(column => cell(reader, column).replace("\r\n", "\n").replace("\r", "\n"))
+  csv.add_exact_row(edit transcript, cells, ',')
 }
 
 fn parse_row(reader: csv.Reader) -> Row {
@@ -268,7 +278,7 @@ fn Draft.player(edit self, row: Row, team: Team, name: Str) -> Player {
   @spellings.get_or_insert((team, names.key(name)), name)
 }
 
-fn Draft.finish(take self, line: Int) -> Game {
+fn Draft.finish(take self, line: Int, take transcript: Text) -> Game {
   (some(first), some(second)) = (@finals.get(:first), @finals.get(:second))
     else fail Unreadable { line, reason: "the log ends without a final score for each team" }
   final = PerTeam { first, second }
@@ -281,7 +291,8 @@ fn Draft.finish(take self, line: Int) -> Game {
       play.team is some(team) and play.player is some(player) and namesakes.has((team, player))
   }
 
-  Game { names: PerTeam { first: @team_names[0], second: @team_names[1] }, plays, final }
+  team_names = PerTeam { first: @team_names[0], second: @team_names[1] }
+  Game { names: team_names, plays, final, transcript }
 }
 
 // The players whose name the log also gives to one of the other team.

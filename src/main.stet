@@ -93,6 +93,11 @@ fn run_season(options: Options) -> u8 {
     any renames.parse(_) returned parsed { identical(given, parsed) }
   }
 
+  // Two logs with the same rows never both count.
+  claim before Entry.of(_, later, _) {
+    every Entry.of(_, earlier, _) returned _ { earlier.transcript != later.transcript }
+  }
+
   claim before season.add_up(counted) {
     any season.counted_sides(_, _) returned chosen { identical(counted, chosen) }
   }
@@ -122,9 +127,10 @@ fn run_season(options: Options) -> u8 {
   }
 
   var entries = List<Entry>(), exit_code: u8 = 0
-  var seen = Map<List<u8>, Text>()  // The name of each log that's been read, by its bytes.
+  var seen = Map<Text, Text>()  // The name of each log that's been read, by its transcript.
   for done, file in options.logs {
     invariant exit_code == 2 or (exit_code == 0 and entries.size == done)
+    invariant every Entry.of(_, earlier, _) returned _ { seen.has(earlier.transcript) }
 
     bytes = io.reader_or_stdin(file.path()).read_all() catch e {
       exit_code = report_error(2, "{e}")
@@ -136,13 +142,13 @@ fn run_season(options: Options) -> u8 {
       continue
     }
 
-    if seen.get(bytes) is some(first) {
+    if seen.get(game.transcript) is some(first) {
       exit_code =
         report_error(2, "{file.text()}: the same as {first}, so its game would count twice")
       continue
     }
 
-    seen[bytes] = file.text()
+    seen[game.transcript] = file.text()
     entries.push(Entry.of(file.text(), game, renamed))
   }
 
