@@ -3,12 +3,15 @@ import ./court { Five }
 import ./game { Game }
 import ./log
 
-// A log between teams A and B, of which A is the first. `rows` begin at line 4.
+// A log between the Ants and the Bats, of which the Ants are the first. `rows` begin at line 4.
 pub fn log_of(rows: [Text], final: (Int, Int) = (0, 0)) -> Text {
   period = 1 + rows.count(row => row.contains(",start,"))
   opening: List<Text> = ["period,clock,team,event,player,detail", "1,12:00,,start,,"]
-  finals: List<Text> = ["{period},0:00,A,final,,{final.0}", "{period},0:00,B,final,,{final.1}"]
-  (opening + ["1,12:00,A,timeout,,"] + rows + finals).join("\n")
+  finals: List<Text> = [
+    "{period},0:00,Ants,final,,{final.0}",
+    "{period},0:00,Bats,final,,{final.1}",
+  ]
+  (opening + ["1,12:00,Ants,timeout,,"] + rows + finals).join("\n")
 }
 
 pub fn game_of(rows: [Text], final: (Int, Int) = (0, 0)) -> Game { log.read(log_of(rows, final)) }
@@ -25,8 +28,10 @@ pub fn letters_of(five: Five) -> Text {
   }
 }
 
-// Opens a period with a to e on for A, and p to t on for B.
-pub fn usual_ten(period: Int) -> List<Text> { on(period, "A", "abcde") + on(period, "B", "pqrst") }
+// Opens a period with a to e on for the Ants, and p to t for the Bats.
+pub fn usual_ten(period: Int) -> List<Text> {
+  on(period, "Ants", "abcde") + on(period, "Bats", "pqrst")
+}
 
 // The report's lines, with single spaces between columns.
 pub fn squeezed(output: Str) -> List<Text> {

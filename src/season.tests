@@ -1,9 +1,9 @@
 import ./log
 import ./logs { game_of, log_of, on }
 
-// A's side of a game that has these openers.
+// The Ants' side of a game that has these openers.
 fn side_of(openers: Str, rows: [Text] = [], final: (Int, Int) = (0, 0)) -> Side {
-  sides.of(game_of(on(1, "A", openers) + rows, final)).first
+  sides.of(game_of(on(1, "Ants", openers) + rows, final)).first
 }
 
 // Each row's players or kind, its games, its doubt and its plus-minus.
@@ -15,8 +15,8 @@ fn brief(team: TeamSeason) -> List<Text> {
 }
 
 test "rows add up across spellings, and are shown and ordered by the first" {
-  won = side_of("abcdE", ["1,9:00,A,made,a,3"], (3, 0))
-  lost = side_of("Abcde", ["1,9:00,B,made,,2", "1,6:00,A,sub,e,f"], (0, 2))
+  won = side_of("abcdE", ["1,9:00,Ants,made,a,3"], (3, 0))
+  lost = side_of("Abcde", ["1,9:00,Bats,made,,2", "1,6:00,Ants,sub,e,f"], (0, 2))
   expect add_up([won, lost]).map(team => brief(team)) == [
     [
       "a 2 0 1", "b 2 0 1", "c 2 0 1", "d 2 0 1", "E 2 0 1", "f 1 0 0", "Eabcd 2 0 1",
@@ -47,40 +47,40 @@ test "points in doubt count against every row" {
 }
 
 test "someone who's only ejected from the bench isn't spelled by that game" {
-  team = add_up([side_of("abcde", ["1,9:00,A,ejection,F,"]), side_of("abcdf")])[0]
+  team = add_up([side_of("abcde", ["1,9:00,Ants,ejection,F,"]), side_of("abcdf")])[0]
   expect brief(team).has("f 1 0 0")
 }
 
 test "teams go by most games and then by name, and don't share a player" {
   var counted = List<Side>()
   for name in ["Owls", "Elks", "OWLS", "Bees"] {
-    counted.push(sides.of(log.read(log_of(on(1, "A", "a")).replace(",A,", ",{name},"))).first)
+    counted.push(sides.of(log.read(log_of(on(1, "Ants", "a")).replace(",Ants,", ",{name},"))).first)
   }
 
   expect add_up(counted).map(team => "{team.name} {brief(team)[0]}")
     == ["Owls a 2 0 0", "Bees a 1 0 0", "Elks a 1 0 0"]
 }
 
-// A's rows and problems in one game, when x and y are renamed e.
+// The Ants' rows and problems in one game, when x and y are renamed e.
 fn renamed(rows: [Text], final: (Int, Int) = (0, 0)) -> (List<Text>, List<Text>) {
-  entry = Entry.of("log", game_of(rows, final), renames.parse(["A:x=e", "A:y=e"]))
-  problems = entry.findings.filter(it => it.team == :first).map(it => it.describe("A"))
+  entry = Entry.of("log", game_of(rows, final), renames.parse(["Ants:x=e", "Ants:y=e"]))
+  problems = entry.findings.filter(it => it.team == :first).map(it => it.describe("Ants"))
   (brief(add_up([entry.sides.first])[0]), problems)
 }
 
 test "two names of one player on the court together count once, and are a problem" {
   rows: List<Text> = [
-    "1,9:00,A,made,a,3", "1,8:00,A,sub,d,X", "1,7:00,A,made,x,2", "1,6:00,A,sub,c,f",
+    "1,9:00,Ants,made,a,3", "1,8:00,Ants,sub,d,X", "1,7:00,Ants,made,x,2", "1,6:00,Ants,sub,c,f",
   ]
-  (listed, problems) = renamed(on(1, "A", "abcdE") + rows, (6, 0))
+  (listed, problems) = renamed(on(1, "Ants", "abcdE") + rows, (6, 0))
   expect problems == [
-    "line 10: A: E and X are on the court together, but --rename makes them one player, so their "
+    "line 10: Ants: E and X are on the court together, but --rename makes them one player, so their "
       + "five isn't established",
-    "line 13: A: the final score is 6, but the plays add up to 5",
+    "line 13: Ants: the final score is 6, but the plays add up to 5",
   ]
   expect listed.has("e 1 1 5")
 
-  expect renamed(on(1, "A", "abcdE") + rows, (5, 0)).0 == [
+  expect renamed(on(1, "Ants", "abcdE") + rows, (5, 0)).0 == [
     "a 1 1 5",
     "b 1 1 5",
     "e 1 1 5",
@@ -94,35 +94,36 @@ test "two names of one player on the court together count once, and are a proble
 }
 
 test "each period in which two old names open is a problem at its start, even in a gap" {
-  (_, problems) = renamed(on(1, "A", "abcxy") + ["2,12:00,,start,,"] + on(2, "A", "xy"))
+  (_, problems) = renamed(on(1, "Ants", "abcxy") + ["2,12:00,,start,,"] + on(2, "Ants", "xy"))
   expect problems.filter(it => it.contains("x and y are on")).map(it => copy it.cut(':').0)
     == ["line 2", "line 9"]
 }
 
 test "names that overlap for no time and no points don't clash" {
-  (listed, problems) = renamed(on(1, "A", "abcde") + ["1,8:00,A,sub,d,x", "1,8:00,A,sub,e,f"])
+  (listed, problems) =
+    renamed(on(1, "Ants", "abcde") + ["1,8:00,Ants,sub,d,x", "1,8:00,Ants,sub,e,f"])
   expect problems.is_empty() and listed.has("e 1 0 0")
 }
 
 test "a player who's ejected under one name isn't shown on under another" {
   (ejected, returns) = each(("e", "x"), ("x", "e"), ("x", "y"))
   rows: List<Text> = [
-    "1,9:00,A,made,a,3",
-    "1,8:00,A,ejection,{ejected},",
-    "1,8:00,A,sub,{ejected},f",
-    "1,4:00,A,sub,f,{returns}",
-    "1,3:00,A,made,a,2",
+    "1,9:00,Ants,made,a,3",
+    "1,8:00,Ants,ejection,{ejected},",
+    "1,8:00,Ants,sub,{ejected},f",
+    "1,4:00,Ants,sub,f,{returns}",
+    "1,3:00,Ants,made,a,2",
   ]
-  (listed, problems) = renamed(on(1, "A", "abcd{ejected}") + rows, (5, 0))
+  (listed, problems) = renamed(on(1, "Ants", "abcd{ejected}") + rows, (5, 0))
   expect problems == [
-    "line 12: A: {returns} is on the court, but --rename makes them the player who was ejected at "
+    "line 12: Ants: {returns} is on the court, but --rename makes them the player who was ejected at "
       + "line 10, so their five isn't established",
   ]
   expect listed.has("e 1 1 3") and listed.has("a 1 1 5") and listed.has("unestablished 1 0 2")
 }
 
 test "an ejection under another name holds in later periods, but not until the clock has run" {
-  opening = on(1, "A", "abcde") + ["1,0:00,A,ejection,x,", "2,12:00,,start,,"]
-  expect renamed(opening + on(2, "A", "abcde")).1.map(it => copy it.cut(':').0) == ["line 10"]
-  expect renamed(opening + on(2, "A", "abcde") + ["2,12:00,A,sub,e,f"]).1.is_empty()
+  opening = on(1, "Ants", "abcde") + ["1,0:00,Ants,ejection,x,", "2,12:00,,start,,"]
+  expect renamed(opening + on(2, "Ants", "abcde")).1.map(it => copy it.cut(':').0) == ["line 10"]
+  expect renamed(opening + on(2, "Ants", "abcde") + ["2,12:00,Ants,sub,e,f"]).1.is_empty()
 }

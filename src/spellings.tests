@@ -24,7 +24,7 @@ test "a cell that names nobody is refused at its line, or puts nobody on" (seed:
   cell.add(run_of(edit rng, unseen + spaces + signs))
 
   row = one_of(edit rng, ["rebound,{cell},", "on,{cell},", "sub,{cell},f", "sub,a,{cell}"])
-  game = log.read(log_of(on(1, "A", "abcd") + ["1,5:00,A,{row}"])) catch e {
+  game = log.read(log_of(on(1, "Ants", "abcd") + ["1,5:00,Ants,{row}"])) catch e {
     expect e.line == 8
     return
   }
@@ -63,9 +63,9 @@ test "a team or a player is the same however the name is typed" (seed: u32) {
   }
 
   (name, again) = (type_out(edit rng, parts), type_out(edit rng, parts))
-  rows = on(1, "A", "abc") + ["1,9:00,A,steal,{name},", "1,5:00,A,sub,{again},f"]
+  rows = on(1, "Ants", "abc") + ["1,9:00,Ants,steal,{name},", "1,5:00,Ants,sub,{again},f"]
   expect analyze(log.read(log_of(rows))).stints.map(it => it.fives.first.names().size) == [4, 4]
 
-  renamed = log_of(rows).replace(",A,sub", ",{again},sub").replace(",A,", ",{name},")
+  renamed = log_of(rows).replace(",Ants,sub", ",The {again},sub").replace(",Ants,", ",The {name},")
   expect analyze(log.read(renamed)) == analyze(log.read(log_of(rows)))
 }

@@ -2,7 +2,7 @@ import random
 import ./logs { game_of, on, usual_ten }
 import ./openings { possible_periods }
 
-// A's totals, in a game that opens with the usual ten.
+// The Ants' totals, in a game that opens with the usual ten.
 fn totals_of(rows: [Text], final: (Int, Int)) -> Totals {
   played = game_of(usual_ten(1) + rows, final)
   add_up(played, analysis.analyze(played), :first)
@@ -16,10 +16,12 @@ fn brief(totals: [Total]) -> Text {
     .join(", ")
 }
 
-const two_lineups: List<Text> = ["1,9:00,A,made,a,3", "1,8:00,A,sub,a,f", "1,7:00,B,made,p,2"]
+const two_lineups: List<Text> = [
+  "1,9:00,Ants,made,a,3", "1,8:00,Ants,sub,a,f", "1,7:00,Bats,made,p,2",
+]
 
 test "players and lineups get the stints that they were in" {
-  totals = totals_of(two_lineups + ["1,2:00,A,sub,f,a", "1,1:00,A,made,b,2"], (5, 2))
+  totals = totals_of(two_lineups + ["1,2:00,Ants,sub,f,a", "1,1:00,Ants,made,b,2"], (5, 2))
   expect brief(totals.players) == "a 5, b 3, c 3, d 3, e 3, f -2"
   expect brief(totals.lineups) == "abcde 5, bcdef -2"
   expect totals.players[1].tally == Tally { time: 7200, scored: 5, allowed: 2 }
@@ -27,7 +29,7 @@ test "players and lineups get the stints that they were in" {
 }
 
 test "an unknown fifth puts only those who could be it in doubt" {
-  second = ["2,12:00,,start,,"] + on(2, "A", "abcd") + ["2,5:00,A,made,a,2"]
+  second = ["2,12:00,,start,,"] + on(2, "Ants", "abcd") + ["2,5:00,Ants,made,a,2"]
   totals = totals_of(two_lineups + second, (5, 2))
   expect brief(totals.players) == "a 5, b 3, c 3, d 3, e 1?, f -2?"
   expect brief(totals.lineups) == "abcde 3?, bcdef -2"
@@ -35,21 +37,21 @@ test "an unknown fifth puts only those who could be it in doubt" {
 }
 
 test "a disputed period puts the whole team in doubt, and lists those who were only in it" {
-  totals = totals_of(["1,9:00,A,made,a,3", "2,12:00,,start,,"] + on(2, "A", "abcdef"), (3, 0))
+  totals = totals_of(["1,9:00,Ants,made,a,3", "2,12:00,,start,,"] + on(2, "Ants", "abcdef"), (3, 0))
   expect brief(totals.players) == "a 3?, b 3?, c 3?, d 3?, e 3?, f 0?"
   expect brief(totals.lineups) == "abcde 3?"
 }
 
 test "points that can't be placed put every total in doubt" {
   expect brief(totals_of(two_lineups, (5, 2)).lineups) == "abcde 3?, bcdef -2?"
-  expect brief(totals_of(two_lineups + ["1,1:00,B,free_throw,p,made"], (3, 3)).lineups)
+  expect brief(totals_of(two_lineups + ["1,1:00,Bats,free_throw,p,made"], (3, 3)).lineups)
     == "abcde 3?, bcdef -2?"
-  expect brief(totals_of(two_lineups + ["1,1:00,B,free_throw,p,missed"], (3, 2)).lineups)
+  expect brief(totals_of(two_lineups + ["1,1:00,Bats,free_throw,p,missed"], (3, 2)).lineups)
     == "abcde 3, bcdef -2"
 }
 
 test "someone who only comes in is known to be on the bench until then, and not in a gap" {
-  second = ["2,12:00,,start,,"] + on(2, "A", "abcd") + ["2,5:00,A,sub,a,e"]
+  second = ["2,12:00,,start,,"] + on(2, "Ants", "abcd") + ["2,5:00,Ants,sub,a,e"]
   totals = totals_of(second, (0, 0))
   expect brief(totals.players) == "b 0, c 0, d 0, a 0, e 0"
   expect brief(totals.lineups) == "abcde 0"
@@ -57,21 +59,21 @@ test "someone who only comes in is known to be on the bench until then, and not 
 }
 
 test "ties are listed by most time, and then by name" {
-  totals = totals_of(["1,9:00,A,sub,a,g", "1,9:00,A,sub,b,f"], (0, 0))
+  totals = totals_of(["1,9:00,Ants,sub,a,g", "1,9:00,Ants,sub,b,f"], (0, 0))
   expect brief(totals.players) == "c 0, d 0, e 0, f 0, g 0, a 0, b 0"
   expect brief(totals.lineups) == "cdefg 0, abcde 0"
 
-  halves = totals_of(["1,6:00,A,sub,e,Z"], (0, 0))
+  halves = totals_of(["1,6:00,Ants,sub,e,Z"], (0, 0))
   expect brief(halves.lineups) == "Zabcd 0, abcde 0"
 }
 
 test "a lineup isn't in doubt if its fifth is known to be on the bench during the gap" {
-  second = ["2,12:00,,start,,"] + on(2, "A", "abcd") + ["2,5:00,A,sub,a,f"]
-  expect brief(totals_of(["1,9:00,A,sub,e,f"] + second, (0, 0)).lineups) == "abcdf 0, abcde 0?"
+  second = ["2,12:00,,start,,"] + on(2, "Ants", "abcd") + ["2,5:00,Ants,sub,a,f"]
+  expect brief(totals_of(["1,9:00,Ants,sub,e,f"] + second, (0, 0)).lineups) == "abcdf 0, abcde 0?"
 }
 
 test "someone whom the log never names is in doubt wherever they could fill a gap" {
-  played = game_of(on(1, "A", "abcd") + on(1, "B", "pqrst"))
+  played = game_of(on(1, "Ants", "abcd") + on(1, "Bats", "pqrst"))
   with_gap = Doubts.of(played, analysis.analyze(played), :first)
   expect with_gap.marks_player("z") and with_gap.marks_lineup(["a", "b", "c", "d", "z"])
   expect not with_gap.marks_player("a") and not with_gap.marks_lineup(["a", "b", "c", "y", "z"])
@@ -80,15 +82,15 @@ test "someone whom the log never names is in doubt wherever they could fill a ga
   expect not without.marks_player("z") and not without.marks_lineup(["p", "q", "r", "s", "z"])
 }
 
-// A's rows for a period, which may leave out some of its openers or name a sixth.
+// The Ants' rows for a period, which may leave out some of its openers or name a sixth.
 fn random_period(edit rng: random.Rng, period: Int) -> List<Text> {
   var squad = "abcdefg".char_list()
   rng.shuffle(edit squad)
   var rows =
-    on(period, "A", squad[..[2, 4, 4, 4, 5, 5, 5, 6][rng.below(8)]].map(it => "{it}").join(""))
+    on(period, "Ants", squad[..[2, 4, 4, 4, 5, 5, 5, 6][rng.below(8)]].map(it => "{it}").join(""))
   for minute in reverse 1..=rng.below(4) {
     (leaves, enters) = (rng.below(5), 5 + rng.below(2))
-    rows.push("{period},{minute}:00,A,sub,{squad[leaves]},{squad[enters]}")
+    rows.push("{period},{minute}:00,Ants,sub,{squad[leaves]},{squad[enters]}")
     squad.swap(leaves, enters)
   }
 

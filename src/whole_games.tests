@@ -9,10 +9,10 @@ import ./totals { Tally }
 
 // All times are in tenths of a second.
 const period_lengths = [7200, 3000, 3000, 1207, 45, 1]
-const team_names: List<Text> = ["A", "B"]
+const team_names: List<Text> = ["Ants", "Bats"]
 const squad: List<Text> = ["a", "b", "c", "d", "e", "f", "g"]  // Both teams use the same names.
 
-// Each team's five, in order of name. Team 0 is A.
+// Each team's five, in order of name. Team 0 is the Ants.
 type Ten = List<List<Text>>
 
 // A stretch of a period with no substitution in it.
@@ -161,7 +161,7 @@ fn Match.check_facts(self) -> Bool {
   logged = log.read(@rows.join("\n"))
   found = analyze(logged)
   for team in Team.all {
-    at = if logged.names.of(team) == "A" { 0 } else { 1 }
+    at = if logged.names.of(team) == "Ants" { 0 } else { 1 }
 
     // The stints share out the time of each spell, and name nobody who wasn't on for it.
     expect found.stints.sum(stint => stint.length()) == @tally(at, []).time
@@ -221,15 +221,15 @@ fn Match.true_totals(self, team: Int, groups: [List<Text>]) -> List<Text> {
 // What a full log's report has to say, with single spaces between columns.
 fn Match.true_report(self) -> List<Text> {
   heading = "Time For Against +/-"
-  var lines: List<Text> = ["Final: A {@points(0)}, B {@points(1)}", ""]
+  var lines: List<Text> = ["Final: Ants {@points(0)}, Bats {@points(1)}", ""]
   lines += ["Stints", "Period From To Team {heading} On court"]
   for stint in @true_stints() {
     time = "{stint.period} {clock_text(stint.from)} {clock_text(stint.to)}"
-    lines.push("{time} A {figures(stint.tally(0))} {stint.ten[0].join(" / ")}")
-    lines.push("B {figures(stint.tally(1))} {stint.ten[1].join(" / ")}")
+    lines.push("{time} Ants {figures(stint.tally(0))} {stint.ten[0].join(" / ")}")
+    lines.push("Bats {figures(stint.tally(1))} {stint.ten[1].join(" / ")}")
   }
 
-  lines += ["Total A {figures(@tally(0, []))}", "B {figures(@tally(1, []))}"]
+  lines += ["Total Ants {figures(@tally(0, []))}", "Bats {figures(@tally(1, []))}"]
   for team, name in team_names {
     players = @spells.flat_map(spell => copy spell.ten[team]).map(it => List.filled(1, it))
     lineups = @true_stints().map(stint => copy stint.ten[team])
