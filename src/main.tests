@@ -528,3 +528,19 @@ test "two logs both count just when their rows differ, however they're saved" (s
     }
   })
 }
+
+test "a team's own name, or a stand-in in disguise, is refused with its line" with scenarios {
+  with_season(() => {
+    name = each("owls", "ＴＥＡＭ", "Te\u{200b}am")
+    input = season_file("a.csv")
+      .replace("1,10:00,Owls,on,Evans,\n", "")
+      .replace("1,0:00,Owls,", "1,1:00,Owls,rebound,{name},\n1,0:00,Owls,")
+    run = run_command("-", input)
+    expect run.exit_code == 2 and run.stdout == "" and run.stderr.contains("line 18: ")
+
+    for rename in ["Owls:{name}=Adams", "Owls:Adams={name}"] {
+      renamed = run_command("--season --rename '{rename}' a.csv")
+      expect renamed.exit_code == 2 and renamed.stderr.ends_with("' isn't a name\n")
+    }
+  })
+}
