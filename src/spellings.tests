@@ -3,6 +3,7 @@ import random
 import ./analysis { analyze }
 import ./log
 import ./logs { log_of, on }
+import ./renames
 
 const unseen: List<Text> = ["\u{200b}", "\u{200e}", "\u{feff}", "\u{ad}", "\u{3164}", "\u{1}"]
 const spaces: List<Text> = [" ", "  ", "\t", "\u{a0}", "\u{3000}"]
@@ -30,6 +31,40 @@ test "a cell that names nobody is refused at its line, or puts nobody on" (seed:
   }
 
   expect analyze(game).stints.map(stint => stint.fives.first.names().join("/")) == ["a/b/c/d"]
+}
+
+// Any of its characters may be full-width, or have invisible ones after it.
+fn disguised(edit rng: random.Rng, word: Str) -> Text {
+  var typed = ""
+  for c in word.chars {
+    wide = Char.of(u32(Int(c) + 0xfee0)) else panic("each ASCII sign has a full-width form")
+    typed.push_char(if rng.chance(0.3) { wide } else { c })
+    typed.add(run_of(edit rng, unseen))
+  }
+
+  typed
+}
+
+test "however it's typed, a stand-in is refused wherever a player is named, and a name isn't" (
+  seed: u32,
+  is_stand_in: Bool,
+) {
+  var rng = random.new(seed)
+  words: List<Text> = if is_stand_in { stand_ins + ["Ants", "ANTS"] } else { ["Na", "Bats", "Ant"] }
+  word = one_of(edit rng, words)
+  cell = disguised(edit rng, word)
+
+  for row in ["rebound,{cell},", "on,{cell},", "sub,{cell},f", "sub,a,{cell}", "ejection,{cell},"] {
+    var refused_at: Int? = none
+    _ = log.read(log_of(["1,5:00,Ants,{row}"])) catch e { refused_at = e.line }
+    expect refused_at == if is_stand_in { 4 } else { none }
+  }
+
+  for rename in ["ants:{cell}=x", "ants:x={cell}"] {
+    var is_refused = false
+    _ = renames.parse([rename]) catch _ { is_refused = true }
+    expect is_refused == is_stand_in
+  }
 }
 
 // Each list has ways to type one part of a name.
