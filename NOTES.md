@@ -26,13 +26,16 @@
 10. No row of a team's tables shows a name that `--rename` gives as an OLD for that team.
 11. A renaming changes no other team's tables, even one with a player of the same name.
 12. Without `--rename`, every answer is as if there were no such option.
+13. Two logs with the same rows never both count.
+14. A stand-in is never shown as a player.
 
 ## Other rules
 - Names of teams and players match whatever their case, width, invisible characters, or kind of
   space, apostrophe or dash, and are shown as first spelled. Accents count, but the Turkish ı matches
   i. Two teammates need different names, but opponents don't.
-- A log has no roster, so a misspelling, an opponent under the wrong team or a team's own name is one
-  more player, and can fill a gap unnoticed.
+- A log has no roster, so a misspelling, an opponent under the wrong team or a phrase like
+  `Team Rebound` is one more player, and can fill a gap unnoticed.
+- A `technical` or a `timeout` may have a stand-in, since neither lists a player.
 - One game's teams are reported in the order that the log's plays first name them.
 - A stint ends with its period, even if the same ten stay on.
 - Someone who only shoots a free throw before the period's clock has run is one of its openers.

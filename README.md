@@ -44,7 +44,9 @@ these six columns, in any order. Other columns are ignored, but no two may have 
 
 The clock counts down, as `7:05` or `0:03.4`. Periods are numbered from 1, overtimes included, and
 each runs to 0:00. Leave `player` blank for a team's own rebound or turnover, or if you don't know.
-A stand-in is refused: `team`, `unknown`, `none`, `null`, `n/a`, `NA`, or one with no letter or digit.
+A stand-in is refused: `team`, `unknown`, `none`, `null`, `n/a`, `NA`, or one with no letter or digit,
+whatever its width or invisible characters. So is a name that matches its own team's, so **a player
+who has their team's name needs an initial.** The opposing team's name is allowed.
 
 | event | player | detail |
 |-|-|-|

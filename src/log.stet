@@ -47,6 +47,7 @@ data Row {
 // The game, as far as it has been read.
 type Draft {
   team_names: List<Text> = [],
+  team_keys: List<NameKey> = [],
   spellings: Map<(Team, NameKey), Player> = Map(),
   given_technicals: Set<(Team, NameKey)> = Set(),  // No play names these, who may be on the bench.
   plays: List<Play> = [],
@@ -262,8 +263,12 @@ fn Draft.team(edit self, row: Row) -> Team {
   if row.team.is_empty() { fail row.refusal("'{row.event.name}' needs a team") }
   key = names.key(row.team)
   for at, team in Team.all {
-    if at == @team_names.size { @team_names.push(row.team) }
-    if names.key(@team_names[at]) == key { return team }
+    if at == @team_names.size {
+      @team_names.push(row.team)
+      @team_keys.push(key)
+    }
+
+    if @team_keys[at] == key { return team }
   }
 
   fail row.refusal("'{row.team}' would be a third team, after {@team_names.join(" and ")}")
@@ -271,11 +276,9 @@ fn Draft.team(edit self, row: Row) -> Team {
 
 // Returns the name as it was first spelled.
 fn Draft.player(edit self, row: Row, team: Team, name: Str) -> Player {
-  if not names.is_name(name) {
-    fail row.refusal("'{name}' isn't a name: leave an unknown player blank")
-  }
-
-  @spellings.get_or_insert((team, names.key(name)), name)
+  key = names.player_key(name, @team_keys[Int(team)])
+    else fail row.refusal("'{name}' isn't a name: leave an unknown player blank")
+  @spellings.get_or_insert((team, key), name)
 }
 
 fn Draft.finish(take self, line: Int, take transcript: Text) -> Game {

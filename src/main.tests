@@ -302,9 +302,10 @@ test "--csv quotes a name only if it has a comma, a quote or a line break" with 
       "Al\tO'Lee",
       "=Lee",
     )
-    input = season_file("a.csv").replace("Flynn", cell).replace("Owls", cell)
+    team = cell.replace("Lee", "Leeds")
+    input = season_file("a.csv").replace("Flynn", cell).replace("Owls", team)
     expect run_command("--season --csv -", input).stdout
-      .contains("\n{cell},player,1,0,360,0,2,-2,{cell},,,,\n")
+      .contains("\n{team},player,1,0,360,0,2,-2,{cell},,,,\n")
   })
 }
 

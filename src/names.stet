@@ -11,13 +11,20 @@ pub fn trim(text: Str) -> Str {
   unicode.trim_where(text, c => c.is_space() or unicode.is_default_ignorable(c))
 }
 
-// False for what logs write where they have no player, such as "?", "-" or "TEAM".
-pub fn is_name(text: Str) -> Bool {
-  word = unicode.trim_where(text, c => not is_letter_or_digit(c))
+// The key of one of a team's players. It's none for what logs write where they have no player, such
+// as "?", "-", "TEAM" or the team's own name.
+pub fn player_key(text: Str, team: NameKey) -> NameKey? {
+  // Signs are dropped both before and after, since the plain form of one like ™ has letters.
+  word = without_signs(unicode.nfc(plain_form(without_signs(text))))
 
   // R writes NA for a blank, but Na is a surname.
-  not word.is_empty() and word != "NA" and not stand_ins.has(word.lower_ascii())
+  if word.is_empty() or word == "NA" or stand_ins.has(word.lower_ascii()) { return none }
+  player = key(text)
+  if player == team { none } else { player }
 }
+
+// Drops all that's around the text's letters and digits.
+fn without_signs(text: Str) -> Text { unicode.trim_where(text, c => not is_letter_or_digit(c)) }
 
 fn is_letter_or_digit(c: Char) -> Bool {
   (unicode.is_letter(c) or unicode.is_digit(c)) and not unicode.is_default_ignorable(c)
@@ -25,13 +32,18 @@ fn is_letter_or_digit(c: Char) -> Bool {
 
 // It's the same for each way of typing a name. Accents and punctuation still tell names apart.
 pub fn key(name: Str) -> NameKey {
+  // The Turkish İ folds to an i with a second dot.
+  unicode.words(unicode.name_key(plain_form(name))).join(" ").replace("i\u{307}", "i")
+}
+
+// It has no invisible characters, and one form for each other character, but keeps its case.
+fn plain_form(text: Str) -> Text {
   var plain = ""
-  for c in unicode.nfkd(name).chars {
+  for c in unicode.nfkd(text).chars {
     if not is_unseen(c) { plain.push_char(usual_form(c)) }
   }
 
-  // The Turkish İ folds to an i with a second dot.
-  unicode.words(unicode.name_key(plain)).join(" ").replace("i\u{307}", "i")
+  plain
 }
 
 fn is_unseen(c: Char) -> Bool {
@@ -53,5 +65,10 @@ test "different names stay apart" {
 }
 
 test "numbers, other scripts and names that resemble a stand-in are names" {
-  expect is_name(each("0", "#23", "姚明", "Na", "Teamer", "J. Null"))
+  name = each("0", "#23", "姚明", "Na", "Teamer", "J. Null", "Noné", "J. Owls")
+  expect player_key(name, "owls") == key(name)
+}
+
+test "a sign isn't a name, even if its plain form has letters" {
+  expect player_key(each("№", "Team™"), "owls") is none
 }

@@ -44,7 +44,9 @@ fn split(text: Str) -> Rename {
   if rename.team.is_empty() { fail rename.fault("its team is blank") }
   for name in [rename.old_name, rename.new_name] {
     if name.is_empty() { fail rename.fault("a player's name is blank") }
-    if not names.is_name(name) { fail rename.fault("'{name}' isn't a name") }
+    if names.player_key(name, names.key(rename.team)) is none {
+      fail rename.fault("'{name}' isn't a name")
+    }
   }
 
   rename
