@@ -545,3 +545,21 @@ test "a team's own name, or a stand-in in disguise, is refused with its line" wi
     }
   })
 }
+
+test "a player has one row however their apostrophe is typed" with scenarios {
+  with_season(() => {
+    base = season_file("a.csv").replace("Evans", "Elks").replace("Reyes", "Na")
+    for at, mark in ["'", "\u{b4}", "\u{60}", "\u{2032}", "\u{2bb}"] {
+      scenarios.write_file("{at + 1}.csv", base.replace("Adams", "O{mark}Neal"))
+    }
+
+    run = run_command("--season 1.csv 2.csv 3.csv 4.csv 5.csv")
+    expect run.exit_code == 0
+    expect squeezed(run.stdout).filter(line => line.contains("Neal")) == [
+      "5 0 50:00 25 10 +15 O'Neal",
+      "5 0 20:00 25 0 +25 Baker / Chen / Diaz / Elks / O'Neal",
+      "5 0 30:00 0 10 -10 Chen / Diaz / Elks / Flynn / O'Neal",
+    ]
+    expect squeezed(run.stdout).has("5 0 50:00 10 25 -15 Moore / Na / Novak / Okafor / Park")
+  })
+}
