@@ -3,6 +3,7 @@ import random
 import ./analysis { analyze }
 import ./log
 import ./logs { log_of, on }
+import ./names
 import ./renames
 
 const unseen: List<Text> = ["\u{200b}", "\u{200e}", "\u{feff}", "\u{ad}", "\u{3164}", "\u{1}"]
@@ -78,7 +79,8 @@ const letters: List<List<Text>> = [
   ["7", "７"],
 ]
 
-const joints: List<List<Text>> = [[""], spaces, ["'", "’", "‘", "ʼ"], ["-", "‑", "–"]]
+const apostrophes: List<Text> = ["'", "’", "‘", "ʼ", "´", "`", "′", "ʻ", "＇", "\u{ff40}"]
+const joints: List<List<Text>> = [[""], spaces, apostrophes, ["-", "‑", "–"]]
 
 fn type_out(edit rng: random.Rng, parts: [List<Text>]) -> Text {
   var typed = ""
@@ -103,4 +105,14 @@ test "a team or a player is the same however the name is typed" (seed: u32) {
 
   renamed = log_of(rows).replace(",Ants,sub", ",The {again},sub").replace(",Ants,", ",The {name},")
   expect analyze(log.read(renamed)) == analyze(log.read(log_of(rows)))
+}
+
+test "every apostrophe matches every other, and is never taken for an accent or a name" {
+  (mark, other) = (each(apostrophes), each(apostrophes))
+  for name in ["O_Neal", "_t Hart", "Jose_", "José_s"] {
+    expect names.key(name.replace("_", mark)) == names.key(name.replace("_", other))
+  }
+
+  expect names.key("Jose{mark}") != names.key("José") and names.key("a{mark}") != names.key("à")
+  expect names.player_key(mark, "ants") is none and names.player_key("{mark}NA{other}", "") is none
 }
