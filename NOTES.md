@@ -31,8 +31,8 @@
 
 ## Other rules
 - Names of teams and players match whatever their case, width, invisible characters, or kind of
-  space, apostrophe or dash, and are shown as first spelled. Accents count, but the Turkish ı matches
-  i. Two teammates need different names, but opponents don't.
+  space or dash, and are shown as first spelled. Accents count, but the Turkish ı matches i.
+  Two teammates need different names, but opponents don't.
 - A log has no roster, so a misspelling, an opponent under the wrong team or a phrase like
   `Team Rebound` is one more player, and can fill a gap unnoticed.
 - A `technical` or a `timeout` may have a stand-in, since neither lists a player.

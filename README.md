@@ -48,6 +48,9 @@ A stand-in is refused: `team`, `unknown`, `none`, `null`, `n/a`, `NA`, or one wi
 whatever its width or invisible characters. So is a name that matches its own team's, so **a player
 who has their team's name needs an initial.** The opposing team's name is allowed.
 
+Wherever names are matched, these marks all match `'`: `‘` (U+2018), `’` (U+2019), `ʼ` (U+02BC),
+`ʻ` (U+02BB), `´` (U+00B4), `` ` `` (U+0060) and `′` (U+2032). Accents on letters still count.
+
 | event | player | detail |
 |-|-|-|
 | `start` | | Begins each period, with its length as the clock. It needs no team. |

@@ -39,7 +39,9 @@ pub fn key(name: Str) -> NameKey {
 // It has no invisible characters, and one form for each other character, but keeps its case.
 fn plain_form(text: Str) -> Text {
   var plain = ""
-  for c in unicode.nfkd(text).chars {
+
+  // NFKD turns ´ into a space and an accent.
+  for c in unicode.nfkd(text).replace(" \u{301}", "'").chars {
     if not is_unseen(c) { plain.push_char(usual_form(c)) }
   }
 
@@ -52,7 +54,7 @@ fn is_unseen(c: Char) -> Bool {
 
 fn usual_form(c: Char) -> Char {
   match c {
-    '’' | '‘' | 'ʼ' => '\''
+    '’' | '‘' | 'ʼ' | 'ʻ' | '`' | '′' => '\''
     'ı' => 'i'  // I is the capital of both.
     _ if unicode.category(c) == :dash_punctuation => '-'
     else => c
