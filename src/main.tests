@@ -563,3 +563,60 @@ test "a player has one row however their apostrophe is typed" with scenarios {
     expect squeezed(run.stdout).has("5 0 50:00 10 25 -15 Moore / Na / Novak / Okafor / Park")
   })
 }
+
+test "two names that overlap only while the clock is stopped are a renaming's problem"
+    with scenarios {
+  with_season(() => {
+    opening = season_file("a.csv").lines()[..12].filter(line => not line.contains("Adams"))
+    input = opening.join("\n") + """
+
+      1,9:00,Owls,made,Chen,3
+      1,4:00,Elks,technical,Novak,1
+      1,4:00,Owls,sub,Baker,J. Adams
+      1,4:00,Owls,technical_free_throw,Adams,made
+      1,4:00,Owls,sub,Adams,Baker
+      1,0:00,Owls,final,,4
+      1,0:00,Elks,final,,0
+      """
+    run = run_command("--season --clean --csv --rename 'Owls:J. Adams=Adams' -", input)
+    expect run.exit_code == 1 and run.stderr.contains("line 14: Owls: ")
+    expect run.stdout == csv_header + """
+      Elks,player,1,0,600,0,4,-4,Moore,,,,
+      Elks,player,1,0,600,0,4,-4,Novak,,,,
+      Elks,player,1,0,600,0,4,-4,Okafor,,,,
+      Elks,player,1,0,600,0,4,-4,Park,,,,
+      Elks,player,1,0,600,0,4,-4,Reyes,,,,
+      Elks,lineup,1,0,600,0,4,-4,Moore,Novak,Okafor,Park,Reyes
+      Elks,total,1,0,600,0,4,-4,,,,,
+
+      """
+  })
+}
+
+test "a sub of one name for the other is a renaming's problem, which changes no figure"
+    with scenarios {
+  with_season(() => {
+    respell("a.csv", [("1,0:00,Owls,", "1,1:00,Owls,sub,Adams,J. Adams\n1,0:00,Owls,")])
+    run = run_command("--season --csv --rename 'Owls:J. Adams=Adams' a.csv")
+    expect run.exit_code == 1 and run.stderr.contains("line 19: Owls: ")
+    expect run.stdout == csv_header + """
+      Elks,player,1,0,600,2,5,-3,Moore,,,,
+      Elks,player,1,0,600,2,5,-3,Novak,,,,
+      Elks,player,1,0,600,2,5,-3,Okafor,,,,
+      Elks,player,1,0,600,2,5,-3,Park,,,,
+      Elks,player,1,0,600,2,5,-3,Reyes,,,,
+      Elks,lineup,1,0,600,2,5,-3,Moore,Novak,Okafor,Park,Reyes
+      Elks,total,1,0,600,2,5,-3,,,,,
+      Owls,player,1,1,240,5,0,5,Baker,,,,
+      Owls,player,1,1,600,5,2,3,Adams,,,,
+      Owls,player,1,1,600,5,2,3,Chen,,,,
+      Owls,player,1,1,600,5,2,3,Diaz,,,,
+      Owls,player,1,1,600,5,2,3,Evans,,,,
+      Owls,player,1,1,360,0,2,-2,Flynn,,,,
+      Owls,lineup,1,1,240,5,0,5,Adams,Baker,Chen,Diaz,Evans
+      Owls,lineup,1,1,360,0,2,-2,Adams,Chen,Diaz,Evans,Flynn
+      Owls,total,1,0,600,5,2,3,,,,,
+
+      """
+  })
+}
