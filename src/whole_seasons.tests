@@ -284,3 +284,46 @@ test "a team's lineups add up to its total, which is its final scores unless it'
     expect total.tally == lineups and (total.tally == finals or total.doubt > 0)
   }
 }
+
+// One period, whose subs come in bursts with the clock stopped. Returns its rows, and the first
+// line at which player a, who's also h and i, is on twice or comes in while on.
+fn period_of_bursts(edit rng: random.Rng, period: Int, start_line: Int) -> (List<Text>, Int?) {
+  var squad = typed(edit rng, "abcdefghijkl"), minute = 9
+  var rows: List<Text> = ["{period},9:00,,start,,"]
+  for name in squad[..5] { rows.push("{period},9:00,x,on,{name},") }
+  var line: Int? = if times_named(squad[..5]) > 1 { start_line } else { none }
+  for _ in 0..rng.below(8) {
+    if rng.chance(0.2) { minute -= 1 }
+    (on_court, bench) = (rng.below(5), 5 + rng.below(7))
+    if line is none and times_named(squad[..5] + [squad[bench]]) > 1 {
+      line = start_line + rows.size
+    }
+
+    rows.push("{period},{minute}:00,x,sub,{squad[on_court]},{squad[bench]}")
+    squad.swap(on_court, bench)
+  }
+
+  (rows, line)
+}
+
+fn times_named(names: [Text]) -> Int { lowered(names).count(name => "ahi".contains(name)) }
+
+test "however briefly a renaming puts a player on twice, each period's first line is told" (
+  seed: u32,
+) {
+  var rng = random.new(seed), lines = List<Int>()
+  var rows: List<Text> = ["period,clock,team,event,player,detail"]
+  for period in 1..=2 {
+    (more, line) = period_of_bursts(edit rng, period, rows.size + 1)
+    rows += more
+    if line is some(first) { lines.push(first) }
+  }
+
+  game = log.read(rows.join("\n") + "\n2,0:00,x,final,,0\n2,0:00,y,final,,0")
+  entry = Entry.of("log", game, renames_of("hi"))
+  expect entry.findings.filter(it => it.team == :first).map(it => it.line) == lines
+  expect entry.sides.first.is_left_out(true) == not lines.is_empty()
+  for row in season.add_up([entry.sides.first])[0].rows {
+    expect row.doubt == Int(not lines.is_empty() and row.subject.kind is :player | :lineup)
+  }
+}
