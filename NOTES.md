@@ -1,13 +1,7 @@
 # Notes
 
 ## Open questions about the spec
-- **What if one log has OLD and NEW on the court together, or one of them on after the other's
-  ejection?** Adding their figures would count that time twice, or show an ejected player, against
-  rules 3 to 5. So we list it as a problem with its line. The player counts once in such a stint, or
-  not at all after the ejection, and its five isn't established. Teammates keep their figures, but
-  the game counts in the Doubt of all that team's players and lineups, and `--clean` leaves it out.
-  For that player and those stints, rule 7's "games' figures" are then the ones just described. The
-  other choice was to refuse the season, which would take away the other teams' tables too.
+None.
 
 ## Rules that must always hold
 1. A team's stints add up to the game's final margin, or the report says that the log doesn't.
@@ -19,7 +13,7 @@
    the log leaves it in doubt, it's marked.
 6. Every second of the game is in exactly one stint.
 7. A season's figure is exactly the sum of its counted games' figures, in whatever order I give the
-   logs.
+   logs. Where a renaming contradicts a log, that game's figures are those that README.md describes.
 8. If any counted game leaves a figure in doubt, it's marked.
 9. A team's lineups for a season, with "(five not established)", add up to its Total. Unless marked,
    that's the sum of its final margins.
@@ -28,6 +22,7 @@
 12. Without `--rename`, every answer is as if there were no such option.
 13. Two logs with the same rows never both count.
 14. A stand-in is never shown as a player.
+15. A renaming never puts one player on twice without telling me the line.
 
 ## Other rules
 - Names of teams and players match whatever their case, width, invisible characters, or kind of
@@ -73,11 +68,14 @@
   would change the name for every other reader.
 - `--rename` applies once a log has been worked out, so it mends none of that log's problems, even a
   dispute that comes from two spellings.
-- A game that has both OLD and NEW counts once in Games. A substitution of one for the other is no
-  problem, and their figures are added.
+- A game that has both OLD and NEW counts once in Games, and their figures are added. A player may
+  leave under one name and come back under the other, even at the same clock time.
 - A `--rename` whose OLD and NEW match, such as `Owls:adams=Adams`, has a name that's both, and one
   that's repeated has an OLD twice. Both are refused.
 - Only the first faulty `--rename` is quoted, and no log is read. Of two that conflict, it's the later.
 - NEW is spelled as its `--rename` has it even if no log has OLD.
-- Where `--rename` contradicts a log, only each period's first such stint is reported, at the row that
-  brought the player in, or the period's `start` for an opener.
+- Where `--rename` contradicts a log, it's reported at the row that brought the player in, or the
+  period's `start` for an opener. Two of a player's names can't both open a period, even if one leaves
+  before the clock has run.
+- A renaming adds no problem in a period that its team's own rows dispute, since nobody is known to be
+  on.

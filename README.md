@@ -118,8 +118,9 @@ with the team that has the most games.
 - **Names** match across logs as they do within one, and are spelled as in the first counted game
   that lists them. **Two teammates, or two teams, need different names all season,** or they're added
   up as one. One name in two teams is two players.
-- **`--clean`** leaves a game out of a team's tables if its points are in doubt, or any of that team's
-  fives isn't established. The list of games says so, and it can still count for the opponent.
+- **`--clean`** leaves a game out of a team's tables if its points are in doubt, any of that team's
+  fives isn't established, or its `--rename` contradicts the log. The list of games says so, and it
+  can still count for the opponent.
 - **`--csv`** prints the same rows as one CSV, [like this](examples/season/spreadsheet.txt). A row's
   kind is `player`, `lineup`, `unestablished` or `total`, and `doubt` takes the place of `?`. If there
   are problems, the games and the problems go to standard error. Names aren't escaped, so a
@@ -149,10 +150,12 @@ quotes. That's one that lacks its `:` or `=`, has a blank part, or has a stand-i
 may a name be OLD twice for one team, or both an OLD and a NEW.
 
 **A renaming can contradict a log,** if that has two of the player's names on the court together, or
-one of them on after another's ejection. That's listed as a problem, and it exits with 1. The player
-counts once in such a stint, or not at all after the ejection, and the stint goes under "(five not
-established)". The game counts in the Doubt of all that team's players and lineups, and `--clean`
-leaves it out. A renaming mends none of a log's own problems.
+one of them on after another's ejection. So does a `sub` that brings in a player who's on under
+another name, however briefly they overlap, and even if that name is the one leaving. Each period's
+first is listed as a problem, and it exits with 1. The game counts in the Doubt of all that team's
+players and lineups, and `--clean` leaves it out. In a stint with two of the names the player counts
+once, and after the ejection not at all, and that stint goes under "(five not established)". A
+renaming mends none of a log's own problems.
 
 ## What's proved, and what's tested
 
@@ -205,16 +208,16 @@ A season's proofs begin once names have been matched across logs. For a team tha
 - **The Total.** The plus-minus of a team's lineups, with "(five not established)", adds up to its
   Total's. If that has no Doubt, it's the sum of the counted games' final margins.
 - **Counted games.** Every game counts for both teams, except that `--clean` leaves it out for a team
-  exactly when its points are in doubt or one of that team's fives isn't established.
+  exactly when its points are in doubt, one of that team's fives isn't established, or its renaming
+  adds a problem.
 - **Copies.** No two logs with the same rows are both added up. Reading a log's rows apart from how its
   file was saved is only tested.
 - **Renaming.** None of a team's OLDs has a row or is in one of its lineups. A renaming changes no
   other team's figures or Doubt. Nor does it change a game's score, or the time and points in that
   game of a player who's neither an OLD nor a NEW.
-- **A renaming's problems.** It takes no problem away, and adds one exactly when it leaves some stint
-  with fewer players. **That doesn't catch every contradiction.** If two of a player's names are on
-  together for no time and no points, there's no problem, and one name can fill a gap unmarked
-  ([REVIEWS.md](REVIEWS.md) has an example).
+- **A renaming's problems.** It takes no problem away. It adds one exactly when it leaves some stint
+  with fewer players, or when a player is on under one name and is on or comes in under another, for
+  however short a time. The second leaves out periods that the team's own rows dispute.
 - **Exit codes.** Nothing is added up unless there are as many games as logs, and the report is laid
   out from that sum. It exits with 2 exactly when it doesn't try to print a report, and with 0 exactly
   when it prints one and there are no problems.

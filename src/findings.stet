@@ -18,8 +18,10 @@ pub type Problem =
   | free_throw_not_awarded(FoulKind)
   | free_throw_not_taken(FoulKind)
   | wrong_final_score(stated: Int, from_plays: Int)
-  // These two only contradict the log because `--rename` makes one player of several names.
+  // These three only contradict the log because `--rename` makes one player of several names.
   | on_as_two(List<Player>)
+  // Unlike `on_as_two`, it may cost no stint its five.
+  | overlaps_as_two(one: Player, other: Player)
   | ejected_as_another(player: Player, ejection_line: Int)
 
 pub fn Finding.at(play: Play, team: Team, take problem: Problem) -> Finding {
@@ -58,6 +60,9 @@ pub fn Finding.describe(self, team: Str) -> Text {
     :on_as_two(players) =>
       "{players.join(" and ")} are on the court together, but --rename makes them one player, "
         + unestablished
+    :overlaps_as_two(one, other) =>
+      "{one} and {other} are on the court together or change places, but --rename makes them one "
+        + "player, so its players and lineups are in doubt"
     :ejected_as_another(player, ejection_line) =>
       "{player} is on the court, but --rename makes them the player who was ejected at line "
         + "{ejection_line}, {unestablished}"

@@ -6,13 +6,14 @@ import ./ejections { Ejections }
 import ./findings { Finding, Problem }
 import ./game { Game, Play, Player, Team }
 import ./names { NameKey }
+import ./overlaps { has_overlap }
 import ./renames { Renaming }
 import ./stints { Stint, points_in, points_with, time_with }
 
 pub data Merged {
   game: Game,
   analysis: Analysis,
-  // The first place in each period where the renaming leaves a five with fewer players.
+  // The first place in each period where the renaming has a player on twice, or after an ejection.
   clashes: List<Finding>,
 }
 
@@ -36,9 +37,13 @@ pub fn merge(
     points_in(result.analysis.stints, scorer) == points_in(analysis.stints, scorer)
   }
 
-  // There's a clash exactly when some five ends up with fewer players.
+  // There's a clash exactly when some five ends up with fewer players, or a player's names overlap.
   claim result.analysis.stints.size == analysis.stints.size
-  claim result.clashes.is_empty() == keeps_counts(result.analysis.stints, analysis.stints, team)
+  claim result.clashes.is_empty()
+    == (keeps_counts(result.analysis.stints, analysis.stints, team)
+      and every period in game.plays.chunks_by(play => play.period) {
+        not has_overlap(game.plays, period, team, renaming)
+      })
 
   // No OLD is left.
   claim every key: NameKey {
@@ -100,6 +105,14 @@ pub fn merge(
 
     stints.push(with_five(stint, team, five))
   }
+
+  // A stint's clash stays ahead of an overlap at the same line, since it says what the stint loses.
+  own_ejections = Ejections.of(game.plays)
+  clashes += periods.filter_map(
+    period => overlaps.find(period, team, own_ejections, renaming, spellings)
+  )
+  clashes.sort_by(clash => clash.line)
+  clashes.dedup_by(clash => clash.period)
 
   Merged { game: Game { ..game, plays }, analysis: Analysis { ..analysis, stints }, clashes }
 }

@@ -99,10 +99,24 @@ test "each period in which two old names open is a problem at its start, even in
     == ["line 2", "line 9"]
 }
 
-test "names that overlap for no time and no points don't clash" {
+test "names that overlap for no time and no points are a problem, but cost no stint its five" {
   (listed, problems) =
-    renamed(on(1, "Ants", "abcde") + ["1,8:00,Ants,sub,d,x", "1,8:00,Ants,sub,e,f"])
-  expect problems.is_empty() and listed.has("e 1 0 0")
+    renamed(on(1, "Ants", "abcde") + ["1,8:00,Ants,sub,d,X", "1,8:00,Ants,sub,e,f"])
+  expect problems == [
+    "line 9: Ants: e and X are on the court together or change places, but --rename makes them one "
+      + "player, so its players and lineups are in doubt",
+  ]
+  expect listed.has("e 1 1 0") and not listed.any(row => row.starts_with("unestablished"))
+}
+
+test "a player may leave under one name and come back under another" {
+  rows: List<Text> = ["1,8:00,Ants,sub,e,f", "1,8:00,Ants,sub,d,x"]
+  expect renamed(on(1, "Ants", "abcde") + rows).1.is_empty()
+}
+
+test "of an overlap and an ejection in one period, only the first is a problem" {
+  ejected = on(1, "Ants", "abcdf") + ["1,9:00,Ants,ejection,y,", "1,8:00,Ants,sub,f,e"]
+  expect renamed(ejected + ["1,7:00,Ants,sub,e,x"]).1.map(it => copy it.cut(':').0) == ["line 10"]
 }
 
 test "a player who's ejected under one name isn't shown on under another" {

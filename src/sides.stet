@@ -202,11 +202,12 @@ pub fn Side.is_left_out(self, only_clean: Bool) -> Bool {
       result
         == (only_clean
           and (not analysis.are_points_certain
+            or not @clashes.is_empty()
             or any stint in analysis.stints { not stint.fives.of(team).is_complete() }))
     }
   }
 
-  only_clean and not @doubts.is_empty()
+  only_clean and not (@doubts.is_empty() and @clashes.is_empty())
 }
 
 // Whether the game's report would mark this row, whether or not it has it. Like a dispute, a clash

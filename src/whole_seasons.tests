@@ -2,6 +2,8 @@
 // totals. Names here are letters, which each log types in either case.
 import random
 import ./analysis { Analysis, analyze }
+import ./court
+import ./ejections { Ejections }
 import ./game { Game, Team }
 import ./log
 import ./renames { Renames }
@@ -80,9 +82,23 @@ fn Played.renamed(self, names: [Text]) -> List<Text> {
   lowered(names.map(name => if @olds.contains(name.lower_ascii()) { "a" } else { name }))
 }
 
-// Player a is on under two names, or after the clock has run from their ejection.
+// In a period that isn't disputed, player a is on under two names or comes in while on.
+fn Played.has_overlap(self) -> Bool {
+  @game.plays.chunks_by(play => play.period).any(period => {
+    fives = court.follow(period, @team, Ejections.of(@game.plays)).fives
+    for at, play in period {
+      var present = fives[at].names()
+      if play.team == @team and play.action is :substitution(enters) { present.push(enters) }
+      if @renamed(present).count(name => name == "a") > 1 { return true }
+    }
+
+    false
+  })
+}
+
+// That, or they're on after the clock has run from their ejection.
 fn Played.has_clash(self) -> Bool {
-  @analysis.stints.any(stint => {
+  @has_overlap() or @analysis.stints.any(stint => {
     times_on = @renamed(stint.fives.of(@team).names()).count(name => name == "a")
     end = stint.period * 9 * 600 - stint.to
     was_ejected = @game.plays.any(
@@ -210,7 +226,9 @@ test "a renaming has a problem just where it clashes, and leaves the log's own" 
   game = random_game(edit rng, true)
   olds = ["hi", "hig"][rng.below(2)]
   entry = Entry.of("log", game, renames_of(olds))
-  own = entry.findings.filter(it => it.problem is not :on_as_two(_) | :ejected_as_another(_, _))
+  own = entry.findings.filter(
+    it => it.problem is not :on_as_two(_) | :overlaps_as_two(_, _) | :ejected_as_another(_, _)
+  )
   expect own == analyze(game).findings
   expect (entry.findings != own) == parts_in(game, olds).any(it => it.has_clash())
   for part in parts_in(game, olds) {
