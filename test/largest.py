@@ -41,3 +41,14 @@ assert code == 0 and "12:00 60000 0 +60000 p0" in lines
 
 code, lines = run(start + rows[1::2], 1, 60000)
 assert code == 1 and "0:00 0 0 0? p0" in lines
+
+# Each period's foul is logged after both teams' substitutions, which disputes both teams.
+rows = []
+for period in range(1, 5001):
+    rows.append(f"{period},5:00,,start,,")
+    rows += [f"{period},5:00,{team},on,{team}{n}," for team in "AB" for n in range(5)]
+    rows += [f"{period},2:00,{team},sub,{team}0,{team}5" for team in "AB"]
+    rows += [f"{period},2:00,B,foul,B0,1", f"{period},2:00,A,free_throw,A1,made"]
+
+code, lines = run(rows, 5000, 5000)
+assert code == 1 and "25000:00 5000 0 +5000 (five not established)" in lines
