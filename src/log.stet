@@ -49,6 +49,7 @@ type Draft {
   team_names: List<Text> = [],
   team_keys: List<NameKey> = [],
   spellings: Map<(Team, NameKey), Player> = Map(),
+  as_typed: Map<(Team, Text), Player> = Map(),  // It saves working out a name's key at every row.
   given_technicals: Set<(Team, NameKey)> = Set(),  // No play names these, who may be on the bench.
   plays: List<Play> = [],
   finals: Map<Team, FinalScore> = Map(),
@@ -276,9 +277,12 @@ fn Draft.team(edit self, row: Row) -> Team {
 
 // Returns the name as it was first spelled.
 fn Draft.player(edit self, row: Row, team: Team, name: Str) -> Player {
+  typed: (Team, Text) = (team, name)
+  if @as_typed.get(typed) is some(known) { return known }
+
   key = names.player_key(name, @team_keys[Int(team)])
     else fail row.refusal("'{name}' isn't a name: leave an unknown player blank")
-  @spellings.get_or_insert((team, key), name)
+  @as_typed.get_or_insert(typed, @spellings.get_or_insert((team, key), name))
 }
 
 fn Draft.finish(take self, line: Int, take transcript: Text) -> Game {
