@@ -90,9 +90,16 @@ period and isn't back, after a `sub` by the other team at the same clock time. A
 other team's if it takes off a name that the log, anywhere, also gives to a player of that team.
 **Any other dispute marks only one team,** even if the row at fault changed the other's figures.
 
-A mistake that leaves a consistent log can't be noticed, such as a missing substitution whose
-incoming player does nothing for the rest of the period, or a misspelled name in a period that shows
-only four other openers.
+A mistake that leaves a consistent log can't be noticed, so **nothing is marked in these cases:**
+
+- An unfamiliar name fills a gap. A log has no roster, so a misspelling, an opponent under the wrong
+  team or a phrase like `Team Rebound` is one more player.
+- Someone who only shoots a free throw before the period's clock has run is taken for one of its
+  openers.
+- A `sub` is missing, and the rest of the period fits without it, as when its incoming player does
+  nothing.
+- A team has two spellings in a season, such as `Owls` and `Owls BC`. It gets two sets of tables, and
+  `--rename` can't join them.
 
 ## A season
 
@@ -119,7 +126,7 @@ with the team that has the most games.
   that lists them. **Two teammates, or two teams, need different names all season,** or they're added
   up as one. One name in two teams is two players.
 - **`--clean`** leaves a game out of a team's tables if its points are in doubt, any of that team's
-  fives isn't established, or its `--rename` contradicts the log. The list of games says so, and it
+  fives isn't established, or its `--rename` clashes with the log. The list of games says so, and it
   can still count for the opponent.
 - **`--csv`** prints the same rows as one CSV, [like this](examples/season/spreadsheet.txt). A row's
   kind is `player`, `lineup`, `unestablished` or `total`, and `doubt` takes the place of `?`. If there
@@ -138,8 +145,9 @@ noticed,** even `09:00` for `9:00`, so that game counts twice.
 
 In that team's tables, OLD's figures are added to NEW's, [like this](examples/season/renamed.txt).
 They share one player row, and lineups that then have the same names share one too. For Games and
-Doubt, a game that names OLD counts as naming NEW. The tables spell and order NEW as that team's first
-`--rename` to it does, but problems still spell players as their own log does.
+Doubt, a game that names OLD counts as naming NEW, and one that names both counts once. The tables
+spell and order NEW as that team's first `--rename` to it does, even if no log has OLD, but problems
+still spell players as their own log does.
 
 The text is split at the first `:` and the first `=` after that. Spaces around each part are dropped,
 and the parts match as names in logs do. Repeat the option for more names. Several OLDs may have one
@@ -149,13 +157,14 @@ It prints no report and exits with 2 if `--season` is missing, or if a `--rename
 quotes. That's one that lacks its `:` or `=`, has a blank part, or has a stand-in for OLD or NEW. Nor
 may a name be OLD twice for one team, or both an OLD and a NEW.
 
-**A renaming can contradict a log,** if that has two of the player's names on the court together, or
+**A renaming can clash with a log,** if that has two of the player's names on the court together, or
 one of them on after another's ejection. So does a `sub` that brings in a player who's on under
 another name, however briefly they overlap, and even if that name is the one leaving. Each period's
 first is listed as a problem, and it exits with 1. The game counts in the Doubt of all that team's
 players and lineups, and `--clean` leaves it out. In a stint with two of the names the player counts
-once, and after the ejection not at all, and that stint goes under "(five not established)". A
-renaming mends none of a log's own problems.
+once. An ejection under their other name drops them from that whole stint, even its part before the
+ejection. Either stint goes under "(five not established)". A renaming applies once a log has been
+worked out, so it mends none of the log's own problems, even a dispute that comes from two spellings.
 
 ## What's proved, and what's tested
 
