@@ -1,5 +1,5 @@
 import ./clock
-import ./logs { game_of, letters_of, on, usual_ten }
+import ./helpers { game_of, letters_of, on, usual_ten }
 
 // The stints of a game that opens with the usual ten.
 fn stints_of(rows: [Text]) -> List<Text> {

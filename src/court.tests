@@ -1,7 +1,7 @@
 import random
 import ./findings { Problem }
-import ./logs { game_of, letters_of, on }
-import ./openings { possible_periods }
+import ./helpers { game_of, letters_of, on }
+import ./openings_model { possible_periods }
 
 fn rotation(rows: [Text]) -> Rotation {
   plays = game_of(rows).plays

@@ -1,5 +1,5 @@
 import ./findings { Problem }
-import ./logs { game_of }
+import ./helpers { game_of }
 
 // For each free throw, the line of its foul.
 fn foul_lines(rows: [Text]) -> List<Int?> {

@@ -1,7 +1,7 @@
 // These tests run the real main on a simulated machine.
 import random
 import server/scenarios { CommandResult, run_command }
-import ./logs { squeezed }
+import ./helpers { squeezed }
 
 const example: Str = embed "../examples/game.csv"
 const example_report: Str = embed "../examples/game.txt"

@@ -1,5 +1,5 @@
 import ./log
-import ./logs { game_of, log_of, on }
+import ./helpers { game_of, log_of, on }
 
 // The Ants' side of a game that has these openers.
 fn side_of(openers: Str, rows: [Text] = [], final: (Int, Int) = (0, 0)) -> Side {

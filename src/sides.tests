@@ -1,4 +1,4 @@
-import ./logs { game_of, on }
+import ./helpers { game_of, on }
 
 fn brief(side: Side) -> List<Text> {
   side.figures.map(

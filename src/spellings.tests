@@ -2,7 +2,7 @@
 import random
 import ./analysis { analyze }
 import ./log
-import ./logs { log_of, on }
+import ./helpers { log_of, on }
 import ./names
 import ./renames
 

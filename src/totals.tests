@@ -1,6 +1,6 @@
 import random
-import ./logs { game_of, on, usual_ten }
-import ./openings { possible_periods }
+import ./helpers { game_of, on, usual_ten }
+import ./openings_model { possible_periods }
 
 // The Ants' totals, in a game that opens with the usual ten.
 fn totals_of(rows: [Text], final: (Int, Int)) -> Totals {

@@ -3,7 +3,7 @@ import random
 import ./analysis { analyze }
 import ./game { Team }
 import ./log
-import ./logs { squeezed }
+import ./helpers { squeezed }
 import ./report
 import ./totals { Tally }
 
