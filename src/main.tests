@@ -8,6 +8,7 @@ const example_report: Str = embed "../examples/game.txt"
 pub const flawed: Str = embed "../examples/flawed.csv"
 const flawed_report: Str = embed "../examples/flawed.txt"
 const season_files = embed "../examples/season/"
+const case_files = embed "../examples/cases/"
 
 pub const csv_header =
   "team,kind,games,doubt,seconds,for,against,plus_minus,player1,player2,player3,player4,player5\n"
@@ -28,8 +29,12 @@ pub fn with_season(scene: fn()) {
   })
 }
 
-pub fn season_file(name: Str) -> Text {
-  (_, bytes) = season_files.first_where(file => file.0 == name) else panic("no such example")
+pub fn season_file(name: Str) -> Text { text_of(season_files, name) }
+
+pub fn case_file(name: Str) -> Text { text_of(case_files, name) }
+
+fn text_of(files: [(Str, [u8])], name: Str) -> Text {
+  (_, bytes) = files.first_where(file => file.0 == name) else panic("no such example")
   bytes.utf8_lossy()
 }
 
@@ -77,6 +82,43 @@ test "the example's report, from a file or from standard input" with scenarios {
 test "the whole report of a log that has gaps and contradictions" with scenarios {
   with_tool(() => {
     expect run_command("-", input: flawed) == CommandResult { exit_code: 1, stdout: flawed_report }
+  })
+}
+
+test "the whole report of a log with each kind of problem, or with none" with scenarios {
+  with_tool(() => {
+    name = each("sound", "gap", "ejected", "points", "both")
+    expect run_command("-", input: case_file("{name}.csv"))
+      == CommandResult { exit_code: u8(name != "sound"), stdout: case_file("{name}.txt") }
+  })
+}
+
+test "names are shown as first spelled, and in the order of that spelling" with scenarios {
+  with_tool(() => {
+    input = edited("a.csv", [("on,Adams", "on,adams"), ("Owls,on,Evans", "OWLS,on,EVANS")])
+    lines = squeezed(run_command("-", input).stdout)
+    expect lines.has("1 10:00 6:00 Owls 4:00 5 0 +5 Baker / Chen / Diaz / EVANS / adams")
+    expect lines.has("4:00 5 0 +5 Baker / Chen / Diaz / EVANS / adams")
+    expect lines.filter_map(line => line.strip_prefix("10:00 5 2 +3 "))
+      == ["Chen", "Diaz", "EVANS", "adams"]
+  })
+}
+
+test "of several ejected players, the first by spelling is named, and one who comes in is last"
+    with scenarios {
+  with_tool(() => {
+    ejections = ["adams", "Diaz", "Baker"].map(name => "1,6:00,Owls,ejection,{name},\n").join("")
+    rows = ejections + "1,5:00,Owls,sub,Flynn,Baker\n"
+    input = edited("a.csv", [("Adams", "adams"), ("1,2:00,", "{rows}1,2:00,")])
+    expect run_command(each("-", "--season -"), input).stdout
+      .contains("line 21: Owls: Diaz is on the court after being ejected at line 19")
+  })
+}
+
+test "an ejected player who's on after the last play is reported at the last row" with scenarios {
+  with_tool(() => {
+    input = edited("a.csv", [("1,0:00,Owls,", "1,1:00,Owls,ejection,Adams,\n1,0:00,Owls,")])
+    expect run_command("-", input + ",,,,,\n").stdout.contains("line 22: Owls: Adams is on")
   })
 }
 
@@ -186,6 +228,16 @@ test "a log that can't be read exits with 2, and prints no report" with scenario
       exit_code: 2,
       stderr: "plusminus: line 1: the header has no 'clock' column\n",
     }
+  })
+}
+
+test "a clock that goes back, or stray quotes, are refused with their line" with scenarios {
+  with_tool(() => {
+    dittos = "1,8:00,Owls,missed,Chen,\"\n1,7:30,Owls,sub,Evans,Gray\n1,7:00,Owls,missed,Chen,\"\n"
+    (before, after, line) =
+      each(("1,2:00,", "1,6:30,", 18), ("1,6:00,Elks,", "{dittos}1,6:00,Elks,", 14))
+    run = run_command("-", input: edited("a.csv", [(before, after)]))
+    expect run.exit_code == 2 and run.stdout == "" and run.stderr.contains("line {line}: ")
   })
 }
 

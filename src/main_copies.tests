@@ -47,6 +47,16 @@ test "a season refuses a log that's been saved again" with scenarios {
   })
 }
 
+test "a copy with bare CR line endings is refused as unreadable" with scenarios {
+  with_season(() => {
+    write_file("saved.csv", edited("a.csv", [("\n", "\r")]))
+    expect run_command("--season a.csv saved.csv") == CommandResult {
+      exit_code: 2,
+      stderr: "plusminus: saved.csv: line 1: a CR isn't followed by an LF\n",
+    }
+  })
+}
+
 // One of the ways that a spreadsheet or an editor might write these rows, which begin with a
 // header.
 fn saved_somehow(edit rng: random.Rng, rows: [List<Text>]) -> Text {

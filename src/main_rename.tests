@@ -1,7 +1,7 @@
 // Runs the real main with `--rename`.
 import server/scenarios { CommandResult, run_command, write_file }
 import ./helpers { squeezed }
-import ./main { csv_header, edited, season_file, with_season }
+import ./main { case_file, csv_header, edited, season_file, with_season }
 
 test "--rename adds up a player's rows and lineups, in their own team only" with scenarios {
   with_season(() => {
@@ -75,6 +75,14 @@ test "a log that --rename clashes with exits with 1, and --clean leaves it out" 
 
     run = run_command("--season --rename Owls:Flynn=Chen a.csv")
     expect run.exit_code == 1 and squeezed(run.stdout).has("1 1 10:00 5 2 +3? Chen")
+  })
+}
+
+test "the whole report of a log that has each kind of clash" with scenarios {
+  with_season(() => {
+    write_file("names.csv", case_file("names.csv"))
+    expect run_command("--season --rename 'Owls:J. Adams=Adams' names.csv")
+      == CommandResult { exit_code: 1, stdout: case_file("names.txt") }
   })
 }
 

@@ -141,3 +141,18 @@ test "an ejection under another name holds in later periods, but not until the c
   expect renamed(opening + on(2, "Ants", "abcde")).1.map(it => copy it.cut(':').0) == ["line 10"]
   expect renamed(opening + on(2, "Ants", "abcde") + ["2,12:00,Ants,sub,e,f"]).1.is_empty()
 }
+
+test "an ejection under another name drops the player from that whole stint" {
+  rows: List<Text> = ["1,9:00,Ants,made,a,3", "1,1:00,Ants,ejection,x,"]
+  (listed, _) = renamed(on(1, "Ants", "abcde") + rows, (3, 0))
+  expect listed.has("e 1 1 0") and listed.has("unestablished 1 0 3")
+}
+
+test "a period's first stint to lose a player is the problem, though a later one's line is earlier" {
+  rows: List<Text> = ["1,9:00,Ants,sub,d,x", "1,8:00,Ants,sub,x,d", "1,7:00,Ants,ejection,y,"]
+  expect renamed(on(1, "Ants", "abcde") + rows).1.map(it => copy it.cut(':').0) == ["line 9"]
+}
+
+test "three names that are on together are all told, in an order that ignores their spelling" {
+  expect renamed(on(1, "Ants", "abYxe")).1[0].starts_with("line 2: Ants: e and x and Y are on")
+}
