@@ -18,11 +18,13 @@ pub type Problem =
   | free_throw_not_awarded(FoulKind)
   | free_throw_not_taken(FoulKind)
   | wrong_final_score(stated: Int, from_plays: Int)
-  // These three only contradict the log because `--rename` makes one player of several names.
-  | on_as_two(List<Player>)
-  // Unlike `on_as_two`, it may cost no stint its five.
-  | overlaps_as_two(one: Player, other: Player)
-  | ejected_as_another(player: Player, ejection_line: Int)
+  | clash(Clash)
+
+// What only contradicts the log because `--rename` makes one player of several names.
+pub type Clash =
+  | on_together(names: List<Player>)  // They're in one stint, which loses its five.
+  | overlapping(names: List<Player>)  // They meet at a play, which may cost no stint its five.
+  | ejected_as_another(name: Player, ejection_line: Int)
 
 pub fn Finding.at(play: Play, team: Team, take problem: Problem) -> Finding {
   Finding { line: play.line, period: play.period, team, problem }
@@ -35,7 +37,6 @@ pub spec fn names_line(findings: [Finding], team: Team, line: Int) -> Bool {
 // Says what's wrong and what it costs the report, about the team that's called `team`.
 pub fn Finding.describe(self, team: Str) -> Text {
   disputed = "so none of its players in period {@period} is established"
-  unestablished = "so their five isn't established"
   detail = match @problem {
     :too_few_openers([]) => "the log shows none of the five who opened period {@period}"
     :too_few_openers(openers) =>
@@ -57,18 +58,24 @@ pub fn Finding.describe(self, team: Str) -> Text {
       "not all the free throws for this foul are taken at its clock time, {uncredited(kind)}"
     :wrong_final_score(stated, from_plays) =>
       "the final score is {stated}, but the plays add up to {from_plays}"
-    :on_as_two(players) =>
-      "{players.join(" and ")} are on the court together, but --rename makes them one player, "
-        + unestablished
-    :overlaps_as_two(one, other) =>
-      "{one} and {other} are on the court together or change places, but --rename makes them one "
-        + "player, so its players and lineups are in doubt"
-    :ejected_as_another(player, ejection_line) =>
-      "{player} is on the court, but --rename makes them the player who was ejected at line "
-        + "{ejection_line}, {unestablished}"
+    :clash(clash) => clash.describe()
   }
 
   "line {@line}: {team}: {detail}"
+}
+
+fn Clash.describe(self) -> Text {
+  unestablished = "so their five isn't established"
+  match self {
+    :on_together(names) =>
+      "{names.join(" and ")} are on the court together, but --rename makes them one player, "
+        + unestablished
+    :overlapping(names) => "{names.join(" and ")} are on the court together or change places, but --rename makes them one "
+      + "player, so its players and lineups are in doubt"
+    :ejected_as_another(name, ejection_line) =>
+      "{name} is on the court, but --rename makes them the player who was ejected at line "
+        + "{ejection_line}, {unestablished}"
+  }
 }
 
 fn list(openers: [Opener]) -> Text {

@@ -1,5 +1,6 @@
 // One team's part in one game, in terms that match from log to log.
 import ./analysis { Analysis, analyze }
+import ./clashes
 import ./findings { Finding }
 import ./game { Game, PerTeam, Play, Player, Team, is_whole_game }
 import ./merging
@@ -24,7 +25,7 @@ pub type Side {
   pub readonly figures: List<Figure>,  // The rows that the game's own report has for the team.
   pub readonly spellings: Map<NameKey, Player>,  // Of the players who have a row.
   doubts: Doubts,
-  pub readonly clashes: List<Finding>,  // Where `--rename` contradicts the log.
+  pub readonly clashes: List<Finding>,  // Where `--rename` clashes with the log.
   pub readonly final_margin: Int,
 }
   // The lineups, with the unestablished fives, add up to the total. Unless that's marked, it's the
@@ -127,10 +128,10 @@ fn Side.renamed(
   // Otherwise it's the side of the merged game, in which no row has an OLD.
   claim if names.key(game.names.of(team)) returns team_key
       and renames.of(team_key) is some(renaming)
-      and merging.merge(game, analysis, team, renaming, spellings) returns merged
+      and merging.merge(game, analysis, team, renaming) returns merged
+      and clashes.find(game, analysis, merged, team, renaming, spellings) returns found
       and totals.add_up(merged.game, merged.analysis, team) returns own {
-    result.is_of(merged.game, merged.analysis, own, team)
-      and identical(result.clashes, merged.clashes)
+    result.is_of(merged.game, merged.analysis, own, team) and identical(result.clashes, found)
   }
 
   claim if names.key(game.names.of(team)) returns team_key
@@ -147,8 +148,9 @@ fn Side.renamed(
     respelled[new_key] = renaming.spelling(new_key) else player
   }
 
-  merged = merging.merge(game, analysis, team, renaming, spellings)
-  Side.of(merged.game, merged.analysis, team, respelled, merged.clashes)
+  merged = merging.merge(game, analysis, team, renaming)
+  found = clashes.find(game, analysis, merged, team, renaming, spellings)
+  Side.of(merged.game, merged.analysis, team, respelled, found)
 }
 
 fn Side.of(

@@ -17,6 +17,11 @@ pub data Stint {
 
 pub fn Stint.length(self) -> Int { @from - @to }
 
+// The playing time since the game began, as the stint ends. `period` is the plays of its period.
+pub fn Stint.elapsed_at_end(self, period: [Play]) -> Int {
+  period[0].elapsed + period[0].clock - @to
+}
+
 // The play is made during the stint, or as it begins or ends.
 pub spec fn Stint.reaches(self, play: Play) -> Bool {
   @period == play.period and @to <= play.clock <= @from

@@ -226,9 +226,7 @@ test "a renaming has a problem just where it clashes, and leaves the log's own" 
   game = random_game(edit rng, true)
   olds = ["hi", "hig"][rng.below(2)]
   entry = Entry.of("log", game, renames_of(olds))
-  own = entry.findings.filter(
-    it => it.problem is not :on_as_two(_) | :overlaps_as_two(_, _) | :ejected_as_another(_, _)
-  )
+  own = entry.findings.filter(it => it.problem is not :clash(_))
   expect own == analyze(game).findings
   expect (entry.findings != own) == parts_in(game, olds).any(it => it.has_clash())
   for part in parts_in(game, olds) {
