@@ -218,7 +218,7 @@ fn follow_game(plays: [Play]) -> PerTeam<Rotation> {
     spec start = first.fives.size
     proof next_chunk_is_a_period(plays, start, periods[nth..])
     prove identical(period_around(plays, start), period)
-    both = court.follow_both(period, ejections)
+    both = court.follow(period, ejections)
     spec of_first = first.findings
     spec of_second = second.findings
     first.fives += both.first.fives

@@ -155,7 +155,7 @@ fn first_overlap(
     }
   }
 
-  fives = court.follow(period, team, ejections).fives
+  fives = court.follow_own_rows(period, team, ejections).fives
   if fives[0] is :disputed(_) { return none }
   for at, play in period {
     invariant every earlier in 0..at { not overlaps_at(period, team, renaming, earlier) }

@@ -1,9 +1,13 @@
 // Works out which of each team's players were on the court at each play of a period.
+//
+// A misfit is a play that needs someone who's off, or brings in someone who's on. A team's period
+// is contradicted if its own rows have a misfit, a sixth opener or an ejected player on. It's
+// disputed if it's contradicted, or if the other team's is and that dispute spreads to it.
 part proofs/court
 
 import ./ejections { Ejections, is_ejected }
 import ./findings { Finding, Opener, names_line }
-import ./crossings { crosses_over, is_first_crossing }
+import ./spreading { spreads_dispute, is_first_to_spread }
 import ./game { PerTeam, Play, Player, Team, period_around, period_start }
 
 pub const team_size = 5
@@ -13,7 +17,7 @@ type Known = Set<Player> where it.size <= team_size
 pub type Five =
   // These were on the court. If they're too few, the rest are never named in the period.
   | shown(players: Known)
-  // The log contradicts itself, so nobody is named. The line tells one such five from the next.
+  // The period is disputed, so nobody is named. The line tells one such five from the next.
   | disputed(since_line: Int)
 
 pub fn Five.has(self, player: Player) -> Bool { self is :shown(players) and players.has(player) }
@@ -103,15 +107,16 @@ pub spec fn is_contradicted(plays: [Play], period: [Play], team: Team) -> Bool {
   }
 }
 
-// The other team's rows contradict each other, and one of them bears on this team's figures.
-spec fn is_implicated(plays: [Play], period: [Play], team: Team) -> Bool {
+// The other team's rows contradict each other, and one of them may have changed this team's
+// figures.
+spec fn dispute_spreads_to(plays: [Play], period: [Play], team: Team) -> Bool {
   is_contradicted(plays, period, team.opponent())
-    and any at in 0..period.size { crosses_over(period, team.opponent(), at) }
+    and any at in 0..period.size { spreads_dispute(period, team.opponent(), at) }
 }
 
 pub spec fn is_disputed(plays: [Play], period: [Play], team: Team) -> Bool {
   opaque
-  is_contradicted(plays, period, team) or is_implicated(plays, period, team)
+  is_contradicted(plays, period, team) or dispute_spreads_to(plays, period, team)
 }
 
 // The team's own rows establish five players throughout the period.
@@ -122,13 +127,13 @@ pub spec fn has_five(plays: [Play], period: [Play], team: Team) -> Bool {
   }
 }
 
-spec fn is_first_clash(period: [Play], team: Team, at: Int) -> Bool {
+spec fn is_first_misfit(period: [Play], team: Team, at: Int) -> Bool {
   0 <= at < period.size
     and not fits(period, team, at)
     and every earlier in 0..at { fits(period, team, earlier) }
 }
 
-// A period that lacks five has one of its lines named, and so does its first play that doesn't fit.
+// A period that lacks five has one of its lines named, and so does its first misfit.
 spec fn are_own_faults_reported(
   findings: [Finding],
   plays: [Play],
@@ -138,15 +143,15 @@ spec fn are_own_faults_reported(
   opaque
   (has_five(plays, period, team) or any play in period { names_line(findings, team, play.line) })
     and every at, play in period {
-      if is_first_clash(period, team, at) { names_line(findings, team, play.line) }
+      if is_first_misfit(period, team, at) { names_line(findings, team, play.line) }
     }
 }
 
-// So does a period that's only disputed by the other team's rows, at the first that bears on it.
+// So does a period that's only disputed by the other team's rows, at the first that spreads it.
 pub spec fn is_reported(findings: [Finding], plays: [Play], period: [Play], team: Team) -> Bool {
   opaque
   are_own_faults_reported(findings, plays, period, team) and every at, play in period {
-    if is_first_crossing(period, team.opponent(), at)
+    if is_first_to_spread(period, team.opponent(), at)
         and is_contradicted(plays, period, team.opponent())
         and not is_contradicted(plays, period, team) {
       names_line(findings, team, play.line)
@@ -178,7 +183,7 @@ pub spec fn Rotation.is_of(self, plays: [Play], period: [Play], team: Team) -> B
   }
 }
 
-pub fn follow_both(period: [Play], ejections: Ejections) -> PerTeam<Rotation> {
+pub fn follow(period: [Play], ejections: Ejections) -> PerTeam<Rotation> {
   require period.size > 0
   claim every team: Team { result.of(team).is_of(ejections.plays, period, team) }
   claim every team: Team {
@@ -188,27 +193,27 @@ pub fn follow_both(period: [Play], ejections: Ejections) -> PerTeam<Rotation> {
   claim (result.first.findings.is_empty() and result.second.findings.is_empty())
     == (has_five(ejections.plays, period, :first) and has_five(ejections.plays, period, :second))
 
-  first = follow(period, :first, ejections)
-  second = follow(period, :second, ejections)
+  first = follow_own_rows(period, :first, ejections)
+  second = follow_own_rows(period, :second, ejections)
   match (first.fives[0], second.fives[0]) {
-    (:disputed(_), :shown(_)) => PerTeam { first, second: share_dispute(period, :second, second) }
-    (:shown(_), :disputed(_)) => PerTeam { first: share_dispute(period, :first, first), second }
+    (:disputed(_), :shown(_)) => PerTeam { first, second: spread_dispute(period, :second, second) }
+    (:shown(_), :disputed(_)) => PerTeam { first: spread_dispute(period, :first, first), second }
     else => PerTeam { first, second }
   }
 }
 
-// Disputes the team's period too, if a row of its disputed opponent bears on it.
-fn share_dispute(period: [Play], team: Team, take own: Rotation) -> Rotation {
-  finding = crossings.find(period, team.opponent()) else return own
+// Disputes the team's period too, if a row of its contradicted opponent spreads that dispute.
+fn spread_dispute(period: [Play], team: Team, take own: Rotation) -> Rotation {
+  finding = spreading.find(period, team.opponent()) else return own
   disputed(period, team, own.findings + [finding])
 }
 
-// Goes by the team's own rows alone.
-pub fn follow(period: [Play], team: Team, ejections: Ejections) -> Rotation {
+// The first half of `follow`. Its fives are only `:disputed` if the period is contradicted.
+pub fn follow_own_rows(period: [Play], team: Team, ejections: Ejections) -> Rotation {
   require period.size > 0
   claim result.fives.size == period.size
 
-  // Unless the period is disputed, it names just those whom the log puts on the court.
+  // Unless the period is contradicted, it names just those whom the log puts on the court.
   claim every at, five in result.fives {
     five is :disputed(_)
       or every player: Player { five.has(player) == is_on(period, team, player, at) }
@@ -217,8 +222,7 @@ pub fn follow(period: [Play], team: Team, ejections: Ejections) -> Rotation {
   // Nobody is shown on the bench while making a play, or on the court while coming in.
   claim every at, five in result.fives { five is :disputed(_) or fits(period, team, at) }
 
-  // It's disputed throughout for a play that doesn't fit, a sixth opener or an ejected player
-  // who's on, and otherwise nowhere.
+  // Every five of a contradicted period is `:disputed`, and no other is.
   claim every five in result.fives {
     (five is :disputed(_)) == is_contradicted(ejections.plays, period, team)
   }
@@ -239,11 +243,11 @@ pub fn follow(period: [Play], team: Team, ejections: Ejections) -> Rotation {
       problem: :too_many_openers(openers),
     }
 
-    return disputed(period, team, [crowded] + clashes(period, team, opening))
+    return disputed(period, team, [crowded] + find_misfits(period, team, opening))
   }
 
-  contradictions = clashes(period, team, opening)
-  if not contradictions.is_empty() { return disputed(period, team, contradictions) }
+  misfits = find_misfits(period, team, opening)
+  if not misfits.is_empty() { return disputed(period, team, misfits) }
 
   fives = replay(period, team, opening)
   if find_ejected(period, team, fives, ejections) is some(finding) {
@@ -290,14 +294,15 @@ fn find_openers(period: [Play], team: Team) -> List<Opener> {
 
 fn names_of(openers: [Opener]) -> List<Player> { openers.map(opener => opener.player) }
 
-// The plays that don't fit with who was on the court.
-fn clashes(period: [Play], team: Team, opening: Set<Player>) -> List<Finding> {
+// A problem for each play that doesn't fit with who was on the court.
+fn find_misfits(period: [Play], team: Team, opening: Set<Player>) -> List<Finding> {
   proved require every player: Player { opening.has(player) == opens(period, team, player) }
 
   claim result.is_empty() == every at in 0..period.size { fits(period, team, at) }
   claim if result.first() is some(first) {
-    first.team == team
-      and any at, play in period { is_first_clash(period, team, at) and play.line == first.line }
+    first.team == team and any at, play in period {
+      is_first_misfit(period, team, at) and play.line == first.line
+    }
   }
 
   var on_court = copy opening, findings = List<Finding>()
@@ -305,7 +310,7 @@ fn clashes(period: [Play], team: Team, opening: Set<Player>) -> List<Finding> {
     invariant findings.is_empty() == every earlier in 0..at { fits(period, team, earlier) }
     invariant if findings.first() is some(first) {
       first.team == team and any earlier in 0..at {
-        is_first_clash(period, team, earlier) and period[earlier].line == first.line
+        is_first_misfit(period, team, earlier) and period[earlier].line == first.line
       }
     }
 
@@ -392,7 +397,7 @@ fn find_ejected(period: [Play], team: Team, fives: [Five], ejections: Ejections)
   none
 }
 
-// Nothing shows which of the clashing rows is wrong, so none of the period is trusted.
+// Nothing shows which row is the wrong one, so none of the period is trusted.
 fn disputed(period: [Play], team: Team, take findings: List<Finding>) -> Rotation {
   var since_line = period[0].line, fives = List<Five>()
   for play in period {

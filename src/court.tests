@@ -5,7 +5,7 @@ import ./openings_model { possible_periods }
 
 fn rotation(rows: [Text]) -> Rotation {
   plays = game_of(rows).plays
-  follow(plays, :first, Ejections.of(plays))
+  follow_own_rows(plays, :first, Ejections.of(plays))
 }
 
 fn Rotation.changes(self) -> List<Text> {

@@ -12,7 +12,7 @@ pub type Problem =
   | not_on_court(Player)
   | already_on_court(Player)
   | on_after_ejection(player: Player, ejection_line: Int)
-  // These two are rows of the other team, in a period that's disputed for it.
+  // These two are the rows by which the other team's dispute spreads to this one.
   | opponent_plays_late(Player)
   | opponent_subs_namesake(Player)
   | free_throw_not_awarded(FoulKind)

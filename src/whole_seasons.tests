@@ -82,10 +82,10 @@ fn Played.renamed(self, names: [Text]) -> List<Text> {
   lowered(names.map(name => if @olds.contains(name.lower_ascii()) { "a" } else { name }))
 }
 
-// In a period that isn't disputed, player a is on under two names or comes in while on.
+// In a period that isn't contradicted, player a is on under two names or comes in while on.
 fn Played.has_overlap(self) -> Bool {
   @game.plays.chunks_by(play => play.period).any(period => {
-    fives = court.follow(period, @team, Ejections.of(@game.plays)).fives
+    fives = court.follow_own_rows(period, @team, Ejections.of(@game.plays)).fives
     for at, play in period {
       var present = fives[at].names()
       if play.team == @team and play.action is :substitution(enters) { present.push(enters) }

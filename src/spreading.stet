@@ -1,4 +1,4 @@
-// The rows of a disputed team that may have changed the other team's figures too.
+// A team's dispute spreads to the other team by a row that may have changed its figures too.
 import ./clock
 import ./findings { Finding }
 import ./game { Play, Player, Team }
@@ -29,30 +29,30 @@ spec fn is_late(period: [Play], team: Team, at: Int) -> Bool {
 }
 
 // The team's play is late, or is a substitution that may be the other team's.
-pub spec fn crosses_over(period: [Play], team: Team, at: Int) -> Bool {
+pub spec fn spreads_dispute(period: [Play], team: Team, at: Int) -> Bool {
   require 0 <= at < period.size
 
   is_late(period, team, at) or (period[at].is_sub_by(team) and period[at].has_namesake)
 }
 
-pub spec fn is_first_crossing(period: [Play], team: Team, at: Int) -> Bool {
+pub spec fn is_first_to_spread(period: [Play], team: Team, at: Int) -> Bool {
   0 <= at < period.size
-    and crosses_over(period, team, at)
-    and every earlier in 0..at { not crosses_over(period, team, earlier) }
+    and spreads_dispute(period, team, at)
+    and every earlier in 0..at { not spreads_dispute(period, team, earlier) }
 }
 
-// The other team's problem at the first of this team's plays that crosses over.
+// The other team's problem at the first of this team's plays that spreads its dispute.
 pub fn find(period: [Play], team: Team) -> Finding? {
-  claim (result is not none) == any at in 0..period.size { crosses_over(period, team, at) }
+  claim (result is not none) == any at in 0..period.size { spreads_dispute(period, team, at) }
   claim if result is some(finding) {
     finding.team == team.opponent() and every at, play in period {
-      if is_first_crossing(period, team, at) { finding.line == play.line }
+      if is_first_to_spread(period, team, at) { finding.line == play.line }
     }
   }
 
   var benched = Set<Player>(), opponent_subs = Set<clock.Reading>()
   for at, play in period {
-    invariant every earlier in 0..at { not crosses_over(period, team, earlier) }
+    invariant every earlier in 0..at { not spreads_dispute(period, team, earlier) }
     invariant every player: Player { benched.has(player) == has_left(period, team, player, at) }
     invariant every reading: clock.Reading {
       opponent_subs.has(reading) == any earlier in 0..at {
