@@ -7,7 +7,6 @@ import ./ejections { Ejections }
 import ./findings { Clash, Finding }
 import ./game { Game, Play, Player, Team }
 import ./merging { Merged }
-import ./names { NameKey }
 import ./renames { Renaming }
 import ./stints { Stint }
 
@@ -17,7 +16,7 @@ spec fn keeps_counts(merged: [Stint], own: [Stint], team: Team) -> Bool {
   }
 }
 
-spec fn are_one_player(one: NameKey, other: NameKey, renaming: Renaming) -> Bool {
+spec fn are_one_player(one: Player, other: Player, renaming: Renaming) -> Bool {
   one != other and renaming.key_for(one) == renaming.key_for(other)
 }
 
@@ -25,7 +24,7 @@ spec fn are_one_player(one: NameKey, other: NameKey, renaming: Renaming) -> Bool
 spec fn overlaps_at(period: [Play], team: Team, renaming: Renaming, at: Int) -> Bool {
   require 0 <= at < period.size
 
-  any one: NameKey, other: NameKey {
+  any one: Player, other: Player {
     are_one_player(one, other, renaming)
       and is_on(period, team, one, at)
       and (is_on(period, team, other, at) or period[at].brings_in(team, other))
@@ -39,15 +38,13 @@ spec fn has_overlap(plays: [Play], period: [Play], team: Team, renaming: Renamin
     and any at in 0..period.size { overlaps_at(period, team, renaming, at) }
 }
 
-// The first clash in each period. `merged` is the game after the renaming. The game's players have
-// to go by their keys, and `spellings` has the log's own.
+// The first clash in each period. `merged` is the game after the renaming.
 pub fn find(
   game: Game,
   analysis: Analysis,
   merged: Merged,
   team: Team,
   renaming: Renaming,
-  spellings: Map<NameKey, Player>,
 ) -> List<Finding> {
   require merged.analysis.stints.size == analysis.stints.size
 
@@ -68,10 +65,8 @@ pub fn find(
       losses[earlier] is none and not has_overlap(game.plays, periods[earlier], team, renaming)
     }
 
-    loss = losses[at].map(
-      stint => explain_loss(stint, period, team, merged_ejections, renaming, spellings)
-    )
-    overlap = first_overlap(period, team, own_ejections, renaming, spellings)
+    loss = losses[at].map(stint => explain_loss(stint, period, team, merged_ejections, renaming))
+    overlap = first_overlap(period, team, own_ejections, renaming)
     if first_of(loss, overlap) is some(clash) { clashes.push(clash) }
   }
 
@@ -113,14 +108,13 @@ fn explain_loss(
   team: Team,
   ejections: Ejections,
   renaming: Renaming,
-  spellings: Map<NameKey, Player>,
 ) -> Finding {
   for new_key, keys in stint.fives.of(team).names().group_by(key => renaming.key_for(key)) {
     clash: Clash = if keys.size > 1 {
-      :on_together(keys.map(key => copy spellings[key]))
+      :on_together(keys)
     } else {
       line = ejections.line_before(team, new_key, stint.elapsed_at_end(period)) else continue
-      :ejected_as_another(spellings[keys[0]], line)
+      :ejected_as_another(keys[0], line)
     }
 
     return Finding.at(entrance(period, stint, team, keys), team, :clash(clash))
@@ -130,19 +124,13 @@ fn explain_loss(
 }
 
 // The play that brought the last of these players in for the stint, or else the period's start.
-fn entrance(period: [Play], stint: Stint, team: Team, keys: [NameKey]) -> read Play {
+fn entrance(period: [Play], stint: Stint, team: Team, keys: [Player]) -> read Play {
   period.last_where(play => play.clock >= stint.from and keys.any(key => play.brings_in(team, key)))
     else period[0]
 }
 
 // The first play at which two of a player's names overlap. `ejections` are the log's own.
-fn first_overlap(
-  period: [Play],
-  team: Team,
-  ejections: Ejections,
-  renaming: Renaming,
-  spellings: Map<NameKey, Player>,
-) -> Finding? {
+fn first_overlap(period: [Play], team: Team, ejections: Ejections, renaming: Renaming) -> Finding? {
   require period.size > 0
   claim (result is not none) == has_overlap(ejections.plays, period, team, renaming)
 
@@ -164,14 +152,14 @@ fn first_overlap(
     var keys = fives[at].names()
     if play.team == team and play.action is :substitution(enters) { keys.push(enters) }
     if two_of_one_player(keys, renaming) is some((one, other)) {
-      return Finding.at(play, team, :clash(:overlapping([spellings[one], spellings[other]])))
+      return Finding.at(play, team, :clash(:overlapping([one, other])))
     }
   }
 
   none
 }
 
-fn two_of_one_player(keys: [NameKey], renaming: Renaming) -> (NameKey, NameKey)? {
+fn two_of_one_player(keys: [Player], renaming: Renaming) -> (Player, Player)? {
   claim if result is some((one, other)) {
     keys.has(one) and keys.has(other) and are_one_player(one, other, renaming)
   } else {

@@ -6,7 +6,7 @@
 part proofs/court
 
 import ./ejections { Ejections, is_ejected }
-import ./findings { Finding, Opener, names_line }
+import ./findings { Ejected, Finding, Opener, names_line }
 import ./spreading { spreads_dispute, is_first_to_spread }
 import ./game { PerTeam, Play, Player, Team, period_around, period_start }
 
@@ -28,7 +28,7 @@ pub spec fn Five.has_all(self, group: [Player]) -> Bool {
 
 pub fn Five.is_complete(self) -> Bool { self is :shown(players) and players.size == team_size }
 
-// Five different players, in order of name.
+// Five different players, in order of key.
 pub spec fn is_lineup(names: [Player]) -> Bool {
   names.size == 5 and names.strictly_sorted((a, b) => a < b)
 }
@@ -387,11 +387,13 @@ fn find_ejected(period: [Play], team: Team, fives: [Five], ejections: Ejections)
 
     var players = fives[at].names()
     if play.team == team and play.action is :substitution(enters) { players.push(enters) }
-    for player in players {
-      if ejections.line_before(team, player, play.elapsed) is some(line) {
-        return Finding.at(play, team, :on_after_ejection(player, line))
-      }
-    }
+    ejected = players.filter_map(player => Ejected {
+      player,
+      line: try ejections.line_before(team, player, play.elapsed),
+      comes_in: play.brings_in(team, player),
+    })
+
+    if not ejected.is_empty() { return Finding.at(play, team, :on_after_ejection(ejected)) }
   }
 
   none

@@ -73,9 +73,9 @@ test "a player can't come in while on the court" {
 test "an ejected player is reported at the first play that has them on once the clock has run" {
   ejected = on(1, "Ants", "abcde") + ["1,5:00,Ants,ejection,a,", "1,5:00,Ants,ejection,a,"]
   expect rotation(ejected + ["1,5:00,Ants,foul,a,", "1,4:59.9,Ants,sub,a,f"]).problems()
-    == [(12, :on_after_ejection("a", 9))]
+    == [(12, :on_after_ejection([Ejected { player: "a", line: 9, comes_in: false }]))]
   expect rotation(ejected + ["1,5:00,Ants,sub,a,f", "1,4:00,Ants,sub,b,a"]).problems()
-    == [(12, :on_after_ejection("a", 9))]
+    == [(12, :on_after_ejection([Ejected { player: "a", line: 9, comes_in: true }]))]
 }
 
 test "an ejection needs no substitution at the buzzer, from the bench or for a namesake" {

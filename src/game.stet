@@ -1,5 +1,7 @@
 // A game, as its log tells it.
 import ./clock
+import ./names { NameKey }
+import ./team_names { TeamNames }
 
 // The teams, in the order that the log first names them.
 pub type Team = first | second
@@ -21,6 +23,15 @@ pub fn PerTeam.of(self, team: Team) -> read T {
   }
 }
 
+pub fn PerTeam.replacing(take self, team: Team, take value: T) -> PerTeam<T> {
+  match team {
+    :first => @first = value
+    :second => @second = value
+  }
+
+  self
+}
+
 // The points that each team scored over some part of the game.
 pub type Score = PerTeam<Int>
 
@@ -30,8 +41,9 @@ pub fn add_scores(a: Score, b: Score) -> Score {
   PerTeam { first: a.first + b.first, second: a.second + b.second }
 }
 
-// A player's name, in one spelling throughout. It's only unique within a team.
-pub type Player = Text
+// A player goes by the key of their name, which is the same in every log. It's only unique within a
+// team, whose TeamNames has the spelling.
+pub type Player = NameKey
 
 // Technical free throws are often shot ahead of those for an earlier foul, so the two kinds are
 // matched to their fouls separately.
@@ -158,7 +170,7 @@ pub spec fn time_before(plays: [Play], at: Int) -> Int {
 pub data FinalScore { line: Int, points: Size }
 
 pub data Game {
-  names: PerTeam<Text>,
+  names: PerTeam<TeamNames>,
   plays: List<Play>,  // Each period begins with a play for its start, and ends with one at 0:00.
   final: PerTeam<FinalScore>,
   transcript: Text,  // The text of the log's rows, which is the same however its file was saved.

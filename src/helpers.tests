@@ -1,7 +1,10 @@
-// Builds logs for the other tests.
+// Helpers for the other tests, which build logs and shorten what's worked out from them.
+import ./analysis { analyze }
 import ./court { Five }
-import ./game { Game }
+import ./game { Game, Team }
 import ./log
+import ./renames
+import ./sides { Side }
 
 // A log between the Ants and the Bats, of which the Ants are the first. `rows` begin at line 4.
 pub fn log_of(rows: [Text], final: (Int, Int) = (0, 0)) -> Text {
@@ -15,6 +18,11 @@ pub fn log_of(rows: [Text], final: (Int, Int) = (0, 0)) -> Text {
 }
 
 pub fn game_of(rows: [Text], final: (Int, Int) = (0, 0)) -> Game { log.read(log_of(rows, final)) }
+
+// One team's side of the game, with these values of `--rename`.
+pub fn side_in(game: Game, renamed: [Text] = [], team: Team = :first) -> Side {
+  Side.of(game, analyze(game), team, renames.parse(renamed))
+}
 
 // Rows that show players on the court as a period opens. Each letter is a player's name.
 pub fn on(period: Int, team: Str, letters: Str) -> List<Text> {

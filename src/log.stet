@@ -5,6 +5,7 @@ import ./game {
   Action, FinalScore, FoulKind, Game, PerTeam, Play, Player, Team, is_in_order, is_whole_game,
 }
 import ./names { NameKey }
+import ./team_names { TeamNames }
 
 // A log that doesn't follow the format. One that follows it may still contradict itself.
 pub data Unreadable { line: Int, reason: Text }
@@ -46,10 +47,7 @@ data Row {
 
 // The game, as far as it has been read.
 type Draft {
-  team_names: List<Text> = [],
-  team_keys: List<NameKey> = [],
-  spellings: Map<(Team, NameKey), Player> = Map(),
-  as_typed: Map<(Team, Text), Player> = Map(),  // It saves working out a name's key at every row.
+  teams: List<TeamNames> = [],
   given_technicals: Set<(Team, NameKey)> = Set(),  // No play names these, who may be on the bench.
   plays: List<Play> = [],
   finals: Map<Team, FinalScore> = Map(),
@@ -262,27 +260,25 @@ fn Row.free_throw(self, kind: FoulKind) -> Action {
 
 fn Draft.team(edit self, row: Row) -> Team {
   if row.team.is_empty() { fail row.refusal("'{row.event.name}' needs a team") }
-  key = names.key(row.team)
-  for at, team in Team.all {
-    if at == @team_names.size {
-      @team_names.push(row.team)
-      @team_keys.push(key)
-    }
-
-    if @team_keys[at] == key { return team }
-  }
-
-  fail row.refusal("'{row.team}' would be a third team, after {@team_names.join(" and ")}")
+  at = @teams.find_where(it => it.team == row.team) else @match_team(row)
+  Team.all[at]
 }
 
-// Returns the name as it was first spelled.
-fn Draft.player(edit self, row: Row, team: Team, name: Str) -> Player {
-  typed: (Team, Text) = (team, name)
-  if @as_typed.get(typed) is some(known) { return known }
+// The position of the team that this is another spelling of, or else of a new one.
+fn Draft.match_team(edit self, row: Row) -> Int {
+  key = names.key(row.team)
+  if @teams.find_where(it => it.team_key == key) is some(at) { return at }
+  if @teams is [first, second] {
+    fail row.refusal("'{row.team}' would be a third team, after {first.team} and {second.team}")
+  }
 
-  key = names.player_key(name, @team_keys[Int(team)])
+  @teams.push(TeamNames(row.team))
+  @teams.size - 1
+}
+
+fn Draft.player(edit self, row: Row, team: Team, name: Str) -> Player {
+  @teams[Int(team)].add(name)
     else fail row.refusal("'{name}' isn't a name: leave an unknown player blank")
-  @as_typed.get_or_insert(typed, @spellings.get_or_insert((team, key), name))
 }
 
 fn Draft.finish(take self, line: Int, take transcript: Text) -> Game {
@@ -291,24 +287,13 @@ fn Draft.finish(take self, line: Int, take transcript: Text) -> Game {
   final = PerTeam { first, second }
 
   @end_period(line)
-  namesakes = @namesakes()
   var plays = take @plays
   for edit play in plays {
-    play.has_namesake =
-      play.team is some(team) and play.player is some(player) and namesakes.has((team, player))
+    play.has_namesake = play.team is some(team)
+      and play.player is some(player)
+      and (@teams[Int(team.opponent())].has(player)
+        or @given_technicals.has((team.opponent(), player)))
   }
 
-  team_names = PerTeam { first: @team_names[0], second: @team_names[1] }
-  Game { names: team_names, plays, final, transcript }
-}
-
-// The players whose name the log also gives to one of the other team.
-fn Draft.namesakes(self) -> Set<(Team, Player)> {
-  var namesakes = Set<(Team, Player)>()
-  for (team, key), player in @spellings {
-    opponent = (team.opponent(), copy key)
-    if @spellings.has(opponent) or @given_technicals.has(opponent) { namesakes.add((team, player)) }
-  }
-
-  namesakes
+  Game { names: PerTeam { first: @teams[0], second: @teams[1] }, plays, final, transcript }
 }

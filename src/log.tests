@@ -6,6 +6,11 @@ fn refusal(text: [u8]) -> Text {
   "accepted"
 }
 
+// The player whom each play shows on the court, as a report would spell them.
+fn spelled(game: Game) -> List<Text> {
+  game.plays.filter_map(play => copy game.names.of(try play.team).spell(try play.player))
+}
+
 test "a log is read into plays, with an end for each period" {
   game = read("""
     period,clock,team,event,player,detail
@@ -16,11 +21,11 @@ test "a log is read into plays, with an end for each period" {
     2,0:00,Elks,final,,0
     2,0:00,Owls,final,,3
     """)
-  expect game.names == PerTeam<Text> { first: "Owls", second: "Elks" }
+  expect game.names.first.team == "Owls" and game.names.second.team == "Elks"
   expect game.final.first == FinalScore { line: 7, points: 3 }
   expect game.plays.map(play => play.elapsed) == [0, 300, 7200, 7200, 10_185, 10_200]
   expect game.plays[1].action == :basket(3)
-  expect game.plays[4].player == "Bo" and game.plays[4].action == :substitution("Cy")
+  expect game.plays[4].player == "bo" and game.plays[4].action == :substitution("cy")
 }
 
 test "a spreadsheet's export is read, with its columns in any order" {
@@ -28,7 +33,7 @@ test "a spreadsheet's export is read, with its columns in any order" {
     "\u{feff}Event, Period,Clock,Note,Team,Player,Detail\r\nStart,1,12:00,,,,\r\n,,,,,,\r\n"
       + "Made,1,9:00,dunk,A,\"Lee, J.\", 2\r\nfinal,1,0:00,,A,,2\r\nfinal,1,0:00,,B,,0\r\n"
   )
-  expect game.plays[1].line == 4 and game.plays[1].player == "Lee, J."
+  expect game.plays[1].line == 4 and spelled(game) == ["Lee, J."]
 }
 
 test "a cell with only a no-break space names nobody" {
@@ -42,12 +47,12 @@ test "a stand-in for nobody isn't taken for a player" {
 }
 
 test "the teams are in the order that the plays first name them, even in a timeout" {
-  expect read(opening + "1,9:00,B,timeout,,\n1,8:00,A,on,Ann,\n" + finals).names.first == "B"
+  expect read(opening + "1,9:00,B,timeout,,\n1,8:00,A,on,Ann,\n" + finals).names.first.team == "B"
 }
 
 test "a name keeps its first spelling within its team" {
   game = read(opening + "1,9:00,A,on,Éva,\n1,9:00,a,on, éVA ,\n1,9:00,B,on,ÉVA,\n" + finals)
-  expect game.plays.filter_map(play => play.player) == ["Éva", "Éva", "ÉVA"]
+  expect spelled(game) == ["Éva", "Éva", "ÉVA"]
 }
 
 test "one player isn't taken for two" {
@@ -73,7 +78,7 @@ const court_events: List<(Text, Text, Action)> = [
   ("free_throw", "made", :free_throw(:personal, true)),
   ("free_throw", "Missed", :free_throw(:personal, false)),
   ("technical_free_throw", "made", :free_throw(:technical, true)),
-  ("sub", "Bo", :substitution("Bo")),
+  ("sub", "Bo", :substitution("bo")),
   ("on", "", :other),
 ]
 
@@ -83,7 +88,7 @@ test "each event on the court shows its player to be there" {
   (event, detail, action) = each(court_events)
   play = read(opening + "1,9:00,A,{event},Ann,{detail}\n" + finals).plays[1]
   expect play
-    == Play { line: 3, period: 1, clock: 5400, elapsed: 1800, team: :first, player: "Ann", action }
+    == Play { line: 3, period: 1, clock: 5400, elapsed: 1800, team: :first, player: "ann", action }
 }
 
 test "every event is tried as one on the court or one on the bench" {
@@ -104,7 +109,7 @@ test "what can happen on the bench doesn't put anyone on the court" {
 test "an ejection names who's ejected, unless it's blank for a coach" {
   rows = "1,9:00,A,on,Ann,\n1,9:00,A,ejection,ANN,\n1,9:00,A,ejection,,\n"
   plays = read(opening + rows + finals).plays
-  expect plays[2].action == :ejection("Ann") and plays[3].action == :other
+  expect plays[2].action == :ejection("ann") and plays[3].action == :other
 }
 
 test "a bad row is refused with its line and the reason" {

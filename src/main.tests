@@ -104,6 +104,14 @@ test "names are shown as first spelled, and in the order of that spelling" with 
   })
 }
 
+test "a dispute that spreads names the opponent's player as the opponent spells them"
+    with scenarios {
+  with_tool(() => {
+    input = edited("a.csv", [("Owls,sub,Baker", "Elks,sub,BAKER")])
+    expect run_command("-", input).stdout.contains("line 15: Owls: this substitution for BAKER ")
+  })
+}
+
 test "of several ejected players, the first by spelling is named, and one who comes in is last"
     with scenarios {
   with_tool(() => {

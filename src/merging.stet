@@ -3,17 +3,17 @@
 import ./analysis { Analysis }
 import ./court { Five }
 import ./ejections { Ejections }
-import ./game { Game, Team }
-import ./names { NameKey }
+import ./game { Game, Player, Team }
 import ./renames { Renaming }
 import ./stints { Stint, points_in, points_with, time_with }
 
 pub data Merged { game: Game, analysis: Analysis }
 
-// The game's players have to go by their keys. A stint may lose a player, and clashes.stet says
+// A stint may lose a player, and clashes.stet says
 // why.
 pub fn merge(game: Game, analysis: Analysis, team: Team, renaming: Renaming) -> Merged {
-  claim result.game.names == game.names and result.game.final == game.final
+  claim result.game.final == game.final
+  claim every side: Team { result.game.names.of(side).team == game.names.of(side).team }
   claim result.analysis.are_points_certain == analysis.are_points_certain
   claim every scorer: Team {
     points_in(result.analysis.stints, scorer) == points_in(analysis.stints, scorer)
@@ -22,7 +22,7 @@ pub fn merge(game: Game, analysis: Analysis, team: Team, renaming: Renaming) -> 
   claim result.analysis.stints.size == analysis.stints.size
 
   // No OLD is left.
-  claim every key: NameKey {
+  claim every key: Player {
     if renaming.is_old(key) {
       (every play in result.game.plays {
         not play.needs(team, key) and not play.brings_in(team, key)
@@ -31,7 +31,7 @@ pub fn merge(game: Game, analysis: Analysis, team: Team, renaming: Renaming) -> 
   }
 
   // Anyone who's neither an OLD nor a NEW keeps their time and points.
-  claim every key: NameKey, scorer: Team {
+  claim every key: Player, scorer: Team {
     if not renaming.is_old(key) and not renaming.is_new(key) {
       time_with(result.analysis.stints, team, [key]) == time_with(analysis.stints, team, [key])
         and points_with(result.analysis.stints, team, [key], scorer)
@@ -55,13 +55,13 @@ pub fn merge(game: Game, analysis: Analysis, team: Team, renaming: Renaming) -> 
       points_in(stints, scorer) == points_in(analysis.stints[..done], scorer)
     }
 
-    invariant every key: NameKey {
+    invariant every key: Player {
       if renaming.is_old(key) {
         every it in stints { not it.fives.of(team).has(key) }
       }
     }
 
-    invariant every key: NameKey, scorer: Team {
+    invariant every key: Player, scorer: Team {
       if not renaming.is_old(key) and not renaming.is_new(key) {
         time_with(stints, team, [key]) == time_with(analysis.stints[..done], team, [key])
           and points_with(stints, team, [key], scorer)
@@ -71,16 +71,17 @@ pub fn merge(game: Game, analysis: Analysis, team: Team, renaming: Renaming) -> 
 
     end = stint.elapsed_at_end(periods[stint.period - 1])
     five = merge_five(stint.fives.of(team), team, renaming, ejections, end)
-    stints.push(with_five(stint, team, five))
+    stints.push(Stint { ..stint, fives: stint.fives.replacing(team, five) })
   }
 
-  Merged { game: Game { ..game, plays }, analysis: Analysis { ..analysis, stints } }
+  names = game.names.replacing(team, game.names.of(team).renamed(renaming))
+  Merged { game: Game { ..game, names, plays }, analysis: Analysis { ..analysis, stints } }
 }
 
 // A player is in it once, however many of their names were, and not at all if they were ejected
 // under another name before the playing time `end`.
 fn merge_five(five: Five, team: Team, renaming: Renaming, ejections: Ejections, end: Int) -> Five {
-  claim every key: NameKey {
+  claim every key: Player {
     if renaming.is_old(key) {
       not result.has(key)
     } else {
@@ -97,13 +98,4 @@ fn merge_five(five: Five, team: Team, renaming: Renaming, ejections: Ejections, 
       )
     )
   )
-}
-
-fn with_five(take stint: Stint, team: Team, take five: Five) -> Stint {
-  match team {
-    :first => stint.fives.first = five
-    :second => stint.fives.second = five
-  }
-
-  stint
 }

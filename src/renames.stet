@@ -6,8 +6,8 @@ pub data Faulty { text: Text, reason: Text }
 
 // What's renamed in one team.
 pub type Renaming {
-  new_keys: Map<NameKey, NameKey> = Map(),  // Each OLD's NEW.
-  spellings: Map<NameKey, Player> = Map(),  // Each NEW, as it was first spelled.
+  new_keys: Map<Player, Player> = Map(),  // Each OLD's NEW.
+  spellings: Map<Player, Text> = Map(),   // Each NEW, as it was first spelled.
 }
   // No NEW is an OLD, so a name never needs renaming again.
   claim every old_key, new_key in @new_keys {
@@ -17,8 +17,6 @@ pub type Renaming {
 pub type Renames { by_team: Map<NameKey, Renaming> = Map() }
 
 data Rename { text: Str, team: Str, old_name: Str, new_name: Str }
-
-pub fn Renames.new() -> Renames { Renames {} }
 
 pub fn parse(texts: [Text]) -> Renames {
   var renames = Renames {}
@@ -73,16 +71,16 @@ fn Renaming.add(edit self, rename: Rename) {
 pub fn Renames.of(self, team: NameKey) -> read Renaming? { @by_team.get(team) }
 
 // The name that this one's figures are added to, which is itself unless it's an OLD.
-pub fn Renaming.key_for(self, key: NameKey) -> NameKey {
+pub fn Renaming.key_for(self, key: Player) -> Player {
   claim not @is_old(result)
   claim if @is_old(key) { @is_new(result) } else { result == key }
 
   @new_keys.get(key) else key
 }
 
-pub spec fn Renaming.is_old(self, key: NameKey) -> Bool { @new_keys.has(key) }
+pub spec fn Renaming.is_old(self, key: Player) -> Bool { @new_keys.has(key) }
 
-pub fn Renaming.is_new(self, key: NameKey) -> Bool { @spellings.has(key) }
+pub fn Renaming.is_new(self, key: Player) -> Bool { @spellings.has(key) }
 
 // None unless the name is a NEW.
-pub fn Renaming.spelling(self, key: NameKey) -> read Player? { @spellings.get(key) }
+pub fn Renaming.spelling(self, key: Player) -> read Text? { @spellings.get(key) }

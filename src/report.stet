@@ -6,6 +6,7 @@ import ./clock
 import ./court { Five, team_size }
 import ./findings { Finding }
 import ./game { FinalScore, Game, PerTeam, Team }
+import ./team_names { TeamNames }
 import ./totals { Tally, Total, Totals }
 
 pub fn text(game: Game, analysis: Analysis) -> Text {
@@ -22,8 +23,8 @@ pub fn text(game: Game, analysis: Analysis) -> Text {
 }
 
 // A line for each finding, which is safe to print.
-pub fn problems(names: PerTeam<Text>, findings: [Finding]) -> List<Text> {
-  findings.map(it => printf.replace_control_chars(it.describe(names.of(it.team))))
+pub fn problems(names: PerTeam<TeamNames>, findings: [Finding]) -> List<Text> {
+  findings.map(it => printf.replace_control_chars(it.describe(names)))
 }
 
 // Names are often written "Lee, J.", so a comma wouldn't do between them.
@@ -31,17 +32,19 @@ pub const between_names = " / "
 
 pub const unestablished_label = "(five not established)"
 
-fn describe_five(five: Five) -> Text {
+fn describe_five(five: Five, names: TeamNames) -> Text {
   if five is :disputed(_) { return "? (disputed)" }
-  var names = five.names()
-  names.grow_to(team_size, "?")
-  names.join(between_names)
+  var spellings = names.spell_all(five.names())
+  spellings.grow_to(team_size, "?")
+  spellings.join(between_names)
 }
 
-fn name_of(game: Game, team: Team) -> Text { printf.replace_control_chars(game.names.of(team)) }
+fn name_of(game: Game, team: Team) -> Text {
+  printf.replace_control_chars(game.names.of(team).team)
+}
 
-pub fn score(names: PerTeam<Text>, final: PerTeam<FinalScore>) -> Text {
-  scores = Team.all.map(team => "{names.of(team)} {final.of(team).points}")
+pub fn score(names: PerTeam<TeamNames>, final: PerTeam<FinalScore>) -> Text {
+  scores = Team.all.map(team => "{names.of(team).team} {final.of(team).points}")
   printf.replace_control_chars(scores.join(", "))
 }
 
@@ -61,7 +64,8 @@ fn stints_section(game: Game, analysis: Analysis) -> Text {
     var label: List<Text> = ["{stint.period}", clock.show(stint.from), clock.show(stint.to)]
     for team in Team.all {
       figures = tally_cells(Tally.of(stint, team), is_certain)
-      rows.push(label + [name_of(game, team)] + figures + [describe_five(stint.fives.of(team))])
+      five = describe_five(stint.fives.of(team), game.names.of(team))
+      rows.push(label + [name_of(game, team)] + figures + [five])
       label = ["", "", ""]
     }
   }
@@ -99,7 +103,7 @@ pub fn titled_table(title: Str, rows: [List<Text>], alignments: [unicode.Align])
 }
 
 fn total_row(total: Total) -> List<Text> {
-  tally_cells(total.tally, total.is_certain) + [total.players.join(between_names)]
+  tally_cells(total.tally, total.is_certain) + [total.spellings.join(between_names)]
 }
 
 // The last column leaves room for a mark, so that the digits line up.

@@ -7,20 +7,25 @@ import ./game { FinalScore, Game, PerTeam, Player, Team, is_whole_game }
 import ./names { NameKey }
 import ./renames { Renames, Renaming }
 import ./sides { Figure, Side, Subject, lineups_margin, total_margin }
+import ./team_names { TeamNames }
 import ./totals { Tally }
 
 // What a season keeps of one log.
 pub data Entry {
   log: Text,  // Its name, as typed.
-  names: PerTeam<Text>,
+  names: PerTeam<TeamNames>,
   final: PerTeam<FinalScore>,
   findings: List<Finding>,
   sides: PerTeam<Side>,
 }
 
-pub fn Entry.of(log: Str, game: Game, renames: Renames = Renames.new()) -> Entry {
+pub fn Entry.of(log: Str, game: Game, renames: Renames) -> Entry {
   proved require is_whole_game(game.plays)
-  claim if sides.of(game, renames) returns both { identical(result.sides, both) }
+  claim every team: Team {
+    if analyze(game) returns found and Side.of(game, found, team, renames) returns side {
+      identical(result.sides.of(team), side)
+    }
+  }
 
   // It has the log's own problems and the renames' clashes, and without those just the log's.
   claim if analyze(game) returns found {
@@ -29,15 +34,16 @@ pub fn Entry.of(log: Str, game: Game, renames: Renames = Renames.new()) -> Entry
       and (not clashes.is_empty() or identical(result.findings, found.findings))
   }
 
-  // The sides go by keys, but a problem has to name players as its own log spells them.
-  per_team = sides.of(game, renames)
-  findings = analyze(game).findings + per_team.first.clashes + per_team.second.clashes
+  analysis = analyze(game)
+  first = Side.of(game, analysis, :first, renames)
+  second = Side.of(game, analysis, :second, renames)
+  findings = analysis.findings + first.clashes + second.clashes
   Entry {
     log,
     names: game.names,
     final: game.final,
     findings: findings.sorted_by(finding => finding.line),
-    sides: per_team,
+    sides: PerTeam { first, second },
   }
 }
 
@@ -60,7 +66,7 @@ pub fn counted_sides(entries: [Entry], only_clean: Bool) -> List<Side> {
 
 pub data Row {
   subject: Subject,
-  players: List<Player>,  // As the season spells them, in order of that spelling.
+  spellings: List<Text>,  // As the season spells them, in order of that spelling.
   games: Int,             // How many games have the row.
   doubt: Int,             // How many would mark it, whether they have it or not.
   tally: Tally,
@@ -153,7 +159,7 @@ fn add_up_team(key: NameKey, games: [Side]) -> TeamSeason {
 
     rows.push(Row {
       subject,
-      players: subject.players.map(player => spellings[player]).sorted(),
+      spellings: subject.players.map(player => spellings[player]).sorted(),
       games: sum.games,
       doubt: games.count(side => side.marks(subject)),
       tally: sum.tally,
@@ -200,11 +206,11 @@ fn sums_of(games: [Side]) -> Map<Subject, Sum> {
   sums
 }
 
-fn first_spellings(games: [Side]) -> Map<NameKey, Player> {
-  var spellings = Map<NameKey, Player>()
+fn first_spellings(games: [Side]) -> Map<Player, Text> {
+  var spellings = Map<Player, Text>()
   for side in games {
-    for key, player in side.spellings {
-      if not spellings.has(key) { spellings[key] = player }
+    for player, spelling in side.spellings {
+      if not spellings.has(player) { spellings[player] = spelling }
     }
   }
 
@@ -215,7 +221,7 @@ fn ranked(rows: [Row]) -> List<Row> {
   claim is_permutation(result, rows)
 
   rows.sorted_by(
-    row => (Int(row.subject.kind), -row.tally.plus_minus(), -row.tally.time, row.players[..])
+    row => (Int(row.subject.kind), -row.tally.plus_minus(), -row.tally.time, row.spellings[..])
   )
 }
 

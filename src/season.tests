@@ -1,15 +1,15 @@
 import ./log
-import ./helpers { game_of, log_of, on }
+import ./helpers { game_of, log_of, on, side_in }
 
 // The Ants' side of a game that has these openers.
 fn side_of(openers: Str, rows: [Text] = [], final: (Int, Int) = (0, 0)) -> Side {
-  sides.of(game_of(on(1, "Ants", openers) + rows, final)).first
+  side_in(game_of(on(1, "Ants", openers) + rows, final))
 }
 
 // Each row's players or kind, its games, its doubt and its plus-minus.
 fn brief(team: TeamSeason) -> List<Text> {
   team.rows.map(row => {
-    who = if row.players.is_empty() { "{row.subject.kind.name}" } else { row.players.join("") }
+    who = if row.spellings.is_empty() { "{row.subject.kind.name}" } else { row.spellings.join("") }
     "{who} {row.games} {row.doubt} {row.tally.plus_minus()}"
   })
 }
@@ -54,7 +54,7 @@ test "someone who's only ejected from the bench isn't spelled by that game" {
 test "teams go by most games and then by name, and don't share a player" {
   var counted = List<Side>()
   for name in ["Owls", "Elks", "OWLS", "Bees"] {
-    counted.push(sides.of(log.read(log_of(on(1, "Ants", "a")).replace(",Ants,", ",{name},"))).first)
+    counted.push(side_in(log.read(log_of(on(1, "Ants", "a")).replace(",Ants,", ",{name},"))))
   }
 
   expect add_up(counted).map(team => "{team.name} {brief(team)[0]}")
@@ -64,7 +64,7 @@ test "teams go by most games and then by name, and don't share a player" {
 // The Ants' rows and problems in one game, when x and y are renamed e.
 fn renamed(rows: [Text], final: (Int, Int) = (0, 0)) -> (List<Text>, List<Text>) {
   entry = Entry.of("log", game_of(rows, final), renames.parse(["Ants:x=e", "Ants:y=e"]))
-  problems = entry.findings.filter(it => it.team == :first).map(it => it.describe("Ants"))
+  problems = entry.findings.filter(it => it.team == :first).map(it => it.describe(entry.names))
   (brief(add_up([entry.sides.first])[0]), problems)
 }
 

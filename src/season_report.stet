@@ -44,7 +44,7 @@ pub fn spreadsheet(teams: [TeamSeason]) -> Text {
         "{row.tally.allowed}",
         "{row.tally.plus_minus()}",
       ]
-      var players = row.players.map(name => name_cell(name))
+      var players = row.spellings.map(name => name_cell(name))
       players.grow_to(team_size, "")
       csv.add_exact_row(
         edit output,
@@ -76,7 +76,7 @@ fn line_about(entry: Entry, text: Str) -> Text {
 fn games_section(entries: [Entry], only_clean: Bool) -> Text {
   lines = entries.map(entry => {
     left_out = Team.all.filter(team => entry.sides.of(team).is_left_out(only_clean))
-    names = left_out.map(team => copy entry.names.of(team)).join(" and ")
+    names = left_out.map(team => copy entry.names.of(team).team).join(" and ")
     note = if left_out.is_empty() { "" } else { " (left out for {names})" }
     line_about(entry, report.score(entry.names, entry.final) + note)
   })
@@ -113,7 +113,7 @@ fn rows_table(title: Str, who: Text, rows: [Row]) -> Text {
 
 fn label(row: Row) -> Text {
   match row.subject.kind {
-    :player | :lineup => row.players.join(report.between_names)
+    :player | :lineup => row.spellings.join(report.between_names)
     :unestablished => report.unestablished_label
     :total => "Total"
   }

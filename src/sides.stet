@@ -1,8 +1,8 @@
 // One team's part in one game, in terms that match from log to log.
-import ./analysis { Analysis, analyze }
+import ./analysis { Analysis }
 import ./clashes
 import ./findings { Finding }
-import ./game { Game, PerTeam, Play, Player, Team, is_whole_game }
+import ./game { Game, Player, Team }
 import ./merging
 import ./names { NameKey }
 import ./renames { Renames, Renaming }
@@ -15,7 +15,7 @@ import ./totals {
 pub type Kind = player | lineup | unestablished | total
 
 // Who a row is about. A lineup's players are in order, so that it has one Subject.
-pub data Subject { kind: Kind, players: List<NameKey> = [] }
+pub data Subject { kind: Kind, players: List<Player> = [] }
 
 pub data Figure { subject: Subject, tally: Tally }
 
@@ -23,7 +23,7 @@ pub type Side {
   pub readonly team: Text,
   pub readonly team_key: NameKey,
   pub readonly figures: List<Figure>,  // The rows that the game's own report has for the team.
-  pub readonly spellings: Map<NameKey, Player>,  // Of the players who have a row.
+  pub readonly spellings: Map<Player, Text>,  // Of the players who have a row.
   doubts: Doubts,
   pub readonly clashes: List<Finding>,  // Where `--rename` clashes with the log.
   pub readonly final_margin: Int,
@@ -68,7 +68,7 @@ spec fn Side.is_of(self, game: Game, analysis: Analysis, own: Totals, team: Team
       @figures.count(it => it.subject == subject) == times_listed(subject, own)
     })
     and @doubts.are_of(game, analysis, team)
-    and @team == game.names.of(team)
+    and @team == game.names.of(team).team
     and @final_margin == game.final.of(team).points - game.final.of(team.opponent()).points
 }
 
@@ -78,98 +78,52 @@ pub spec fn Side.has_no_old(self, renaming: Renaming) -> Bool {
   }
 }
 
-pub fn of(game: Game, renames: Renames = Renames.new()) -> PerTeam<Side> {
-  proved require is_whole_game(game.plays)
-
-  // A team that no `--rename` is for has its game's own rows and doubts, whatever is renamed in
-  // others.
-  claim every team: Team {
-    if by_keys(game) returns keyed
-        and analyze(keyed) returns found
-        and totals.add_up(keyed, found, team) returns own
-        and names.key(game.names.of(team)) returns team_key
-        and renames.of(team_key) is none {
-      result.of(team).is_of(keyed, found, own, team) and result.of(team).clashes.is_empty()
-    }
-  }
-
-  claim every team: Team {
-    if names.key(game.names.of(team)) returns team_key and renames.of(team_key) is some(renaming) {
-      result.of(team).has_no_old(renaming)
-    }
-  }
-
-  keyed = by_keys(game)
-  analysis = analyze(keyed)
-  PerTeam {
-    first: Side.renamed(keyed, analysis, :first, spellings_in(game.plays, :first), renames),
-    second: Side.renamed(keyed, analysis, :second, spellings_in(game.plays, :second), renames),
-  }
-}
-
-fn Side.renamed(
-  game: Game,
-  analysis: Analysis,
-  team: Team,
-  take spellings: Map<NameKey, Player>,
-  renames: Renames,
-) -> Side {
-  proved require every scorer: Team {
+// Points that are certain add up to the final score.
+pub spec fn are_points_sound(game: Game, analysis: Analysis) -> Bool {
+  every scorer: Team {
     not analysis.are_points_certain
       or points_in(analysis.stints, scorer) == game.final.of(scorer).points
   }
+}
 
-  claim if names.key(game.names.of(team)) returns team_key
-      and renames.of(team_key) is none
+pub fn Side.of(game: Game, analysis: Analysis, team: Team, renames: Renames) -> Side {
+  proved require are_points_sound(game, analysis)
+
+  // A team that no `--rename` is for has its game's own rows and doubts, whatever is renamed in
+  // others.
+  claim if renames.of(game.names.of(team).team_key) is none
       and totals.add_up(game, analysis, team) returns own {
     result.is_of(game, analysis, own, team) and result.clashes.is_empty()
   }
 
-  // Otherwise it's the side of the merged game, in which no row has an OLD.
-  claim if names.key(game.names.of(team)) returns team_key
-      and renames.of(team_key) is some(renaming)
+  // Any other has those of the merged game, in which no row has an OLD.
+  claim if renames.of(game.names.of(team).team_key) is some(renaming)
       and merging.merge(game, analysis, team, renaming) returns merged
-      and clashes.find(game, analysis, merged, team, renaming, spellings) returns found
+      and clashes.find(game, analysis, merged, team, renaming) returns found
       and totals.add_up(merged.game, merged.analysis, team) returns own {
     result.is_of(merged.game, merged.analysis, own, team) and identical(result.clashes, found)
   }
 
-  claim if names.key(game.names.of(team)) returns team_key
-      and renames.of(team_key) is some(renaming) {
+  claim if renames.of(game.names.of(team).team_key) is some(renaming) {
     result.has_no_old(renaming)
   }
 
-  renaming = renames.of(names.key(game.names.of(team)))
-    else return Side.of(game, analysis, team, spellings, [])
-
-  var respelled = Map<NameKey, Player>()
-  for key, player in spellings {
-    new_key = renaming.key_for(key)
-    respelled[new_key] = renaming.spelling(new_key) else player
-  }
-
+  renaming =
+    renames.of(game.names.of(team).team_key) else return summarize(game, analysis, team, [])
   merged = merging.merge(game, analysis, team, renaming)
-  found = clashes.find(game, analysis, merged, team, renaming, spellings)
-  Side.of(merged.game, merged.analysis, team, respelled, found)
+  found = clashes.find(game, analysis, merged, team, renaming)
+  summarize(merged.game, merged.analysis, team, found)
 }
 
-fn Side.of(
-  game: Game,
-  analysis: Analysis,
-  team: Team,
-  take spellings: Map<NameKey, Player>,
-  take clashes: List<Finding>,
-) -> Side {
-  proved require every scorer: Team {
-    not analysis.are_points_certain
-      or points_in(analysis.stints, scorer) == game.final.of(scorer).points
-  }
+// Keeps the team's rows and doubts, as the game's own report would have them.
+fn summarize(game: Game, analysis: Analysis, team: Team, take found: List<Finding>) -> Side {
+  proved require are_points_sound(game, analysis)
 
   claim if totals.add_up(game, analysis, team) returns listed {
     result.is_of(game, analysis, listed, team)
   }
 
-  claim identical(result.clashes, clashes)
+  claim identical(result.clashes, found)
 
   // Its rows only have players who are in the game.
   claim every figure in result.figures { are_in_game(figure.subject.players, game, analysis, team) }
@@ -187,12 +141,12 @@ fn Side.of(
 
   final_margin = game.final.of(team).points - game.final.of(team.opponent()).points
   Side {
-    team: game.names.of(team),
-    team_key: names.key(game.names.of(team)),
+    team: game.names.of(team).team,
+    team_key: game.names.of(team).team_key,
     figures,
-    spellings,
+    spellings: Map.of(own.players, total => (total.players[0], total.spellings[0])),
     doubts: Doubts.of(game, analysis, team),
-    clashes,
+    clashes: found,
     final_margin,
   }
 }
@@ -252,23 +206,4 @@ fn figures_of(kind: Kind, listed: [Total]) -> List<Figure> {
   }
 
   listed.map(it => Figure { subject: Subject { kind, players: it.players }, tally: it.tally })
-}
-
-fn by_keys(game: Game) -> Game {
-  claim if is_whole_game(game.plays) { is_whole_game(result.plays) }
-  claim result.names == game.names and result.final == game.final
-
-  Game { ..game, plays: game.plays.map(play => play.with_names(name => names.key(name))) }
-}
-
-// Someone who's only ejected, from the bench, has no row.
-fn spellings_in(plays: [Play], team: Team) -> Map<NameKey, Player> {
-  var listed = Set<Player>()
-  for play in plays {
-    if play.team != team { continue }
-    if play.player is some(player) { listed.add(player) }
-    if play.action is :substitution(enters) { listed.add(enters) }
-  }
-
-  Map.of(listed.keys(), player => (names.key(player), player))
 }

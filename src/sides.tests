@@ -1,4 +1,4 @@
-import ./helpers { game_of, on }
+import ./helpers { game_of, on, side_in }
 
 fn brief(side: Side) -> List<Text> {
   side.figures.map(
@@ -8,9 +8,9 @@ fn brief(side: Side) -> List<Text> {
 
 test "a side has each of the game's rows, under names that don't depend on their spelling" {
   rows: List<Text> = ["1,9:00,Ants,made,a,3", "2,12:00,,start,,", "2,5:00,Bats,made,,2"]
-  side = of(game_of(on(1, "Ants", "abcdE") + rows, (3, 2))).first
+  side = side_in(game_of(on(1, "Ants", "abcdE") + rows, (3, 2)))
   expect brief(side) == [
-    "player a 3", "player b 3", "player c 3", "player d 3", "player e 3", "lineup abcde 3",
+    "player e 3", "player a 3", "player b 3", "player c 3", "player d 3", "lineup abcde 3",
     "unestablished  -2", "total  1",
   ]
   expect side.spellings["e"] == "E"
@@ -25,31 +25,31 @@ test "a gap marks those who could fill it, and points in doubt mark every row" {
     Subject { kind: :unestablished },
     Subject { kind: :total },
   ]
-  with_gap = of(game_of(on(1, "Ants", "abcD"))).first
+  with_gap = side_in(game_of(on(1, "Ants", "abcD")))
   expect subjects.map(it => with_gap.marks(it)) == [false, true, true, false, false, false]
 
-  short = of(game_of(on(1, "Ants", "abcde"), (0, 2))).first
+  short = side_in(game_of(on(1, "Ants", "abcde"), (0, 2)))
   expect subjects.all(it => short.marks(it))
 }
 
 test "an ejection still holds under a name's key, and doesn't list a player" {
-  played_on = of(game_of(on(1, "Ants", "abcdE") + ["1,9:00,Ants,ejection,E,"])).first
+  played_on = side_in(game_of(on(1, "Ants", "abcdE") + ["1,9:00,Ants,ejection,E,"]))
   expect played_on.marks(Subject { kind: :player, players: ["a"] })
 
-  from_bench = of(game_of(on(1, "Ants", "abcde") + ["1,9:00,Ants,ejection,F,"])).first
+  from_bench = side_in(game_of(on(1, "Ants", "abcde") + ["1,9:00,Ants,ejection,F,"]))
   expect not from_bench.spellings.has("f")
 }
 
 test "a game that has both names has one row for them, and one for their lineups" {
   rows: List<Text> = ["1,9:00,Ants,made,a,3", "1,8:00,Ants,sub,e,x", "1,5:00,Ants,made,x,2"]
   game = game_of(on(1, "Ants", "abcde") + on(1, "Bats", "x") + rows, (5, 0))
-  both = of(game, renames.parse(["ants:X=E"]))
-  expect brief(both.first) == [
-    "player a 5", "player b 5", "player c 5", "player d 5", "player e 5", "lineup abcde 5",
+  side = side_in(game, ["ants:X=E"])
+  expect brief(side) == [
+    "player e 5", "player a 5", "player b 5", "player c 5", "player d 5", "lineup abcde 5",
     "total  5",
   ]
-  expect both.first.spellings["e"] == "E" and not both.first.spellings.has("x")
-  expect both.second == of(game).second
+  expect side.spellings["e"] == "E" and not side.spellings.has("x")
+  expect side_in(game, ["ants:X=E"], :second) == side_in(game, [], :second)
 }
 
 test "a period that names the old name can't hide the new one in its gap" {
@@ -59,11 +59,11 @@ test "a period that names the old name can't hide the new one in its gap" {
     Subject { kind: :player, players: ["d"] },
     Subject { kind: :lineup, players: ["a", "b", "c", "d", "e"] },
   ]
-  side = of(game_of(rows), renames.parse(["Ants:x=e"])).first
+  side = side_in(game_of(rows), ["Ants:x=e"])
   expect subjects.map(it => side.marks(it)) == [false, true, true]
 }
 
 test "a renaming doesn't mend a dispute" {
-  side = of(game_of(on(1, "Ants", "abcdex")), renames.parse(["Ants:x=e"])).first
+  side = side_in(game_of(on(1, "Ants", "abcdex")), ["Ants:x=e"])
   expect brief(side).has("unestablished  0") and side.is_left_out(true)
 }

@@ -29,7 +29,12 @@ pub fn Tally.add(edit self, more: Tally) {
 }
 
 // The total of one player, or of five. It only counts the stints that they're known to be in.
-pub data Total { players: List<Player>, tally: Tally, is_certain: Bool }
+pub data Total {
+  players: List<Player>,
+  spellings: List<Text>,  // As the log spells them, in order of that spelling.
+  tally: Tally,
+  is_certain: Bool,
+}
 
 // Each list has the best plus-minus first.
 pub data Totals {
@@ -178,6 +183,7 @@ pub fn add_up(game: Game, analysis: Analysis, team: Team) -> Totals {
   claim every total in result.lineups { are_in_game(total.players, game, analysis, team) }
   claim is_ranked(result.players) and is_ranked(result.lineups)
 
+  team_names = game.names.of(team)
   doubts = Doubts.of(game, analysis, team)
   gap_stints = analysis.stints.filter(stint => not stint.fives.of(team).is_complete())
 
@@ -192,7 +198,8 @@ pub fn add_up(game: Game, analysis: Analysis, team: Team) -> Totals {
     }
 
     is_certain = not doubts.marks_player(player)
-    players.push(Total { players: [player], tally, is_certain })
+    spellings = team_names.spell_all([player])
+    players.push(Total { players: [player], spellings, tally, is_certain })
   }
 
   var lineups = List<Total>()
@@ -209,8 +216,9 @@ pub fn add_up(game: Game, analysis: Analysis, team: Team) -> Totals {
       == lineup_tallies.values()[..lineups.size].sum(it => it.margin())
 
     is_certain = not doubts.marks_lineup(lineup)
-    prove is_total_of_lineup(Total { players: lineup, tally, is_certain }, game, analysis, team)
-    lineups.push(Total { players: lineup, tally, is_certain })
+    row = Total { players: lineup, spellings: team_names.spell_all(lineup), tally, is_certain }
+    prove is_total_of_lineup(row, game, analysis, team)
+    lineups.push(row)
   }
 
   Totals {
@@ -411,5 +419,5 @@ fn Gap.could_be(self, lineup: [Player], roster: Roster) -> Bool {
 fn ranked(totals: [Total]) -> List<Total> {
   claim is_ranked(result) and is_permutation(result, totals)
 
-  totals.sorted_by(total => (-total.tally.plus_minus(), -total.tally.time, total.players[..]))
+  totals.sorted_by(total => (-total.tally.plus_minus(), -total.tally.time, total.spellings[..]))
 }

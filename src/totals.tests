@@ -11,7 +11,7 @@ fn totals_of(rows: [Text], final: (Int, Int)) -> Totals {
 fn brief(totals: [Total]) -> Text {
   totals
     .map(
-      it => "{it.players.join("")} {it.tally.plus_minus()}{if it.is_certain { "" } else { "?" }}"
+      it => "{it.spellings.join("")} {it.tally.plus_minus()}{if it.is_certain { "" } else { "?" }}"
     )
     .join(", ")
 }

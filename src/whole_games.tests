@@ -161,7 +161,7 @@ fn Match.check_facts(self) -> Bool {
   logged = log.read(@rows.join("\n"))
   found = analyze(logged)
   for team in Team.all {
-    at = if logged.names.of(team) == "Ants" { 0 } else { 1 }
+    at = if logged.names.of(team).team == "Ants" { 0 } else { 1 }
 
     // The stints share out the time of each spell, and name nobody who wasn't on for it.
     expect found.stints.sum(stint => stint.length()) == @tally(at, []).time
@@ -270,7 +270,9 @@ test "when a play is lost from the log, all that's stated is true" (seed: u32, c
 fn Match.check_if_noticed(self, row: Str) {
   logged = log.read(@rows.join("\n"))
   team = row.split(',').list()[2]
-  if analyze(logged).findings.any(it => logged.names.of(it.team) == team) { _ = @check_facts() }
+  if analyze(logged).findings.any(it => logged.names.of(it.team).team == team) {
+    _ = @check_facts()
+  }
 }
 
 test "when a play is logged after its stoppage's substitutions, all that's stated is true" (

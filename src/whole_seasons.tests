@@ -68,7 +68,7 @@ fn random_games(edit rng: random.Rng, respells: Bool = false) -> List<Game> {
 fn season_of(
   games: [Game],
   only_clean: Bool,
-  renamed: Renames = Renames.new(),
+  renamed: Renames = renames_of(""),
 ) -> List<TeamSeason> {
   season.add_up(season.counted_sides(games.map(game => Entry.of("log", game, renamed)), only_clean))
 }
@@ -111,7 +111,7 @@ fn Played.has_clash(self) -> Bool {
   })
 }
 
-fn Played.name(self) -> Text { @game.names.of(@team) }
+fn Played.name(self) -> Text { @game.names.of(@team).team }
 
 fn Played.rows(self, kind: Str) -> List<Total> {
   own = totals.add_up(@game, @analysis, @team)
@@ -122,15 +122,14 @@ fn Played.rows(self, kind: Str) -> List<Total> {
     else => totals.tally_all(@analysis.stints, @team)
   }
 
-  [Total { players: [], tally, is_certain: @analysis.are_points_certain }]
+  [Total { players: [], spellings: [], tally, is_certain: @analysis.are_points_certain }]
 }
 
 fn Played.names_in(self, period: Int, name: Text) -> Bool {
-  spellings =
-    "abcdefghiABCDEFGHI".char_list().map(it => "{it}").filter(it => @renamed([it]) == [name])
+  players = "abcdefghi".char_list().map(it => "{it}").filter(it => @renamed([it]) == [name])
   @game.plays.any(
     play => play.period == period
-      and spellings.any(it => play.needs(@team, it) or play.brings_in(@team, it))
+      and players.any(it => play.needs(@team, it) or play.brings_in(@team, it))
   )
 }
 
@@ -151,7 +150,7 @@ fn Played.leaves_in_doubt(self, who: [Text]) -> Bool {
 }
 
 fn expected_lines(games: [Played], kind: Str) -> List<Text> {
-  var listed = games.flat_map(it => it.rows("player")).map(row => copy row.players[0])
+  var listed = games.flat_map(it => it.rows("player")).map(row => copy row.spellings[0])
   if not games[0].olds.is_empty() { listed.insert(0, "A") }
   var lines = List<(Int, Int, List<Text>, Text)>()
   for who, rows in games
@@ -180,7 +179,7 @@ fn parts_in(game: Game, olds: Str) -> List<Played> {
     game,
     analysis: analyze(game),
     team,
-    olds: if game.names.of(team).lower_ascii() == "x" { olds } else { "" },
+    olds: if game.names.of(team).team.lower_ascii() == "x" { olds } else { "" },
   })
 }
 
@@ -247,7 +246,7 @@ test "no renaming shows an old name, counts anyone twice or changes someone else
 
   var lineups = Tally {}
   for row in team.rows {
-    players = lowered(row.players)
+    players = lowered(row.spellings)
     expect not players.any(name => "hig".contains(name)) and Set.of(players).size == players.size
     expect row.games <= total.games and row.tally.time <= total.tally.time
     if row.subject.kind is :lineup | :unestablished { lineups.add(row.tally) }
@@ -290,8 +289,8 @@ test "a team's lineups add up to its total, which is its final scores unless it'
     }
 
     for game in games {
-      side =
-        Team.all.first_where(it => game.names.of(it).equals_no_case_ascii(team.name)) else continue
+      side = Team.all.first_where(it => game.names.of(it).team.equals_no_case_ascii(team.name))
+        else continue
       (scored, allowed) = (game.final.of(side).points, game.final.of(side.opponent()).points)
       finals.add(Tally { time: 2 * 9 * 600, scored, allowed })
     }
