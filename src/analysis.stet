@@ -9,6 +9,7 @@ import ./game {
   Game, PerTeam, Play, Player, Team, is_played, is_whole_game, period_around, period_end,
   period_start, time_before,
 }
+import ./given_names { GivenNames }
 import ./stints { Stint }
 
 pub data Analysis {
@@ -201,6 +202,7 @@ fn follow_game(plays: [Play]) -> PerTeam<Rotation> {
 
   var first = Rotation { fives: [], findings: [] }, second = Rotation { fives: [], findings: [] }
   ejections = Ejections.of(plays)
+  given = GivenNames.of(plays)
   periods = plays.chunks_by(play => play.period)
   for nth, period in periods {
     // The fives so far end where a period does, and the periods that are left begin there.
@@ -218,7 +220,7 @@ fn follow_game(plays: [Play]) -> PerTeam<Rotation> {
     spec start = first.fives.size
     proof next_chunk_is_a_period(plays, start, periods[nth..])
     prove identical(period_around(plays, start), period)
-    both = court.follow(period, ejections)
+    both = court.follow(period, ejections, given)
     spec of_first = first.findings
     spec of_second = second.findings
     first.fives += both.first.fives

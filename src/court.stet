@@ -9,6 +9,7 @@ import ./ejections { Ejections, is_ejected }
 import ./findings { Ejected, Finding, Opener, names_line }
 import ./spreading { spreads_dispute, is_first_to_spread }
 import ./game { PerTeam, Play, Player, Team, period_around, period_start }
+import ./given_names { GivenNames }
 
 pub const team_size = 5
 
@@ -111,7 +112,7 @@ pub spec fn is_contradicted(plays: [Play], period: [Play], team: Team) -> Bool {
 // figures.
 spec fn dispute_spreads_to(plays: [Play], period: [Play], team: Team) -> Bool {
   is_contradicted(plays, period, team.opponent())
-    and any at in 0..period.size { spreads_dispute(period, team.opponent(), at) }
+    and any at in 0..period.size { spreads_dispute(plays, period, team.opponent(), at) }
 }
 
 pub spec fn is_disputed(plays: [Play], period: [Play], team: Team) -> Bool {
@@ -151,7 +152,7 @@ spec fn are_own_faults_reported(
 pub spec fn is_reported(findings: [Finding], plays: [Play], period: [Play], team: Team) -> Bool {
   opaque
   are_own_faults_reported(findings, plays, period, team) and every at, play in period {
-    if is_first_to_spread(period, team.opponent(), at)
+    if is_first_to_spread(plays, period, team.opponent(), at)
         and is_contradicted(plays, period, team.opponent())
         and not is_contradicted(plays, period, team) {
       names_line(findings, team, play.line)
@@ -183,8 +184,10 @@ pub spec fn Rotation.is_of(self, plays: [Play], period: [Play], team: Team) -> B
   }
 }
 
-pub fn follow(period: [Play], ejections: Ejections) -> PerTeam<Rotation> {
+// `ejections` and `given` are those of the whole game.
+pub fn follow(period: [Play], ejections: Ejections, given: GivenNames) -> PerTeam<Rotation> {
   require period.size > 0
+  proved require identical(given.plays, ejections.plays)
   claim every team: Team { result.of(team).is_of(ejections.plays, period, team) }
   claim every team: Team {
     is_reported(result.of(team).findings, ejections.plays, period, team)
@@ -196,15 +199,21 @@ pub fn follow(period: [Play], ejections: Ejections) -> PerTeam<Rotation> {
   first = follow_own_rows(period, :first, ejections)
   second = follow_own_rows(period, :second, ejections)
   match (first.fives[0], second.fives[0]) {
-    (:disputed(_), :shown(_)) => PerTeam { first, second: spread_dispute(period, :second, second) }
-    (:shown(_), :disputed(_)) => PerTeam { first: spread_dispute(period, :first, first), second }
+    (:disputed(_), :shown(_)) => PerTeam {
+      first,
+      second: spread_dispute(period, :second, second, given),
+    }
+    (:shown(_), :disputed(_)) => PerTeam {
+      first: spread_dispute(period, :first, first, given),
+      second,
+    }
     else => PerTeam { first, second }
   }
 }
 
 // Disputes the team's period too, if a row of its contradicted opponent spreads that dispute.
-fn spread_dispute(period: [Play], team: Team, take own: Rotation) -> Rotation {
-  finding = spreading.find(period, team.opponent()) else return own
+fn spread_dispute(period: [Play], team: Team, take own: Rotation, given: GivenNames) -> Rotation {
+  finding = spreading.find(period, team.opponent(), given) else return own
   disputed(period, team, own.findings + [finding])
 }
 

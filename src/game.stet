@@ -68,7 +68,7 @@ pub data Play {
   team: Team?,      // None for what belongs to neither, such as the start or end of a period.
   player: Player?,  // Who this shows to be on the court. In a substitution, it's who leaves.
   action: Action,
-  has_namesake: Bool = false,  // The log also gives `player`'s name to one of the other team.
+  charged: Player? = none,  // Who's given a technical. It may be a coach, or a stand-in.
 } where action is not :substitution(_) or player is not none
 
 pub fn Play.points(self, team: Team) -> Int {
@@ -90,7 +90,8 @@ pub fn Play.with_names(self, replaced: fn(Player) -> Player) -> Play {
     :basket(_) | :free_throw(_, _) | :foul(_, _) | :other => @action
   }
 
-  Play { ..self, player: @player.map(name => replaced(name)), action }
+  player = @player.map(name => replaced(name))
+  Play { ..self, player, action, charged: @charged.map(name => replaced(name)) }
 }
 
 // Whether this play can only have happened with the player on the court.
@@ -98,6 +99,19 @@ pub fn Play.needs(self, team: Team, player: Player) -> Bool { @team == team and 
 
 pub fn Play.brings_in(self, team: Team, player: Player) -> Bool {
   @team == team and @action is :substitution(enters) and enters == player
+}
+
+// Those whom it shows on the court, or brings in.
+pub fn Play.players(self) -> List<Player> {
+  claim every player: Player {
+    result.has(player)
+      == (@player == player or (@action is :substitution(enters) and enters == player))
+  }
+
+  var players = List<Player>()
+  if @player is some(player) { players.push(player) }
+  if @action is :substitution(enters) { players.push(enters) }
+  players
 }
 
 pub fn Play.is_sub_by(self, team: Team) -> Bool { @team == team and @action is :substitution(_) }

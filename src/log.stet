@@ -4,7 +4,7 @@ import ./clock
 import ./game {
   Action, FinalScore, FoulKind, Game, PerTeam, Play, Player, Team, is_in_order, is_whole_game,
 }
-import ./names { NameKey }
+import ./names
 import ./team_names { TeamNames }
 
 // A log that doesn't follow the format. One that follows it may still contradict itself.
@@ -48,7 +48,6 @@ data Row {
 // The game, as far as it has been read.
 type Draft {
   teams: List<TeamNames> = [],
-  given_technicals: Set<(Team, NameKey)> = Set(),  // No play names these, who may be on the bench.
   plays: List<Play> = [],
   finals: Map<Team, FinalScore> = Map(),
 }
@@ -210,7 +209,7 @@ fn Draft.add_play(edit self, row: Row) {
   is_shown = row.event.shows_player_on_court and not row.player.is_empty()
   player: Player? = if is_shown { @player(row, team, row.player) } else { none }
   action = @action(row, team)
-  if row.event == :technical { @given_technicals.add((team, names.key(row.player))) }
+  is_charged = row.event == :technical and not row.player.is_empty()
   @plays.push(Play {
     line: row.line,
     period: row.period,
@@ -219,6 +218,7 @@ fn Draft.add_play(edit self, row: Row) {
     team,
     player,
     action,
+    charged: if is_charged { names.key(row.player) } else { none },
   })
 }
 
@@ -287,13 +287,10 @@ fn Draft.finish(take self, line: Int, take transcript: Text) -> Game {
   final = PerTeam { first, second }
 
   @end_period(line)
-  var plays = take @plays
-  for edit play in plays {
-    play.has_namesake = play.team is some(team)
-      and play.player is some(player)
-      and (@teams[Int(team.opponent())].has(player)
-        or @given_technicals.has((team.opponent(), player)))
+  Game {
+    names: PerTeam { first: @teams[0], second: @teams[1] },
+    plays: take @plays,
+    final,
+    transcript,
   }
-
-  Game { names: PerTeam { first: @teams[0], second: @teams[1] }, plays, final, transcript }
 }

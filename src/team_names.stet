@@ -24,8 +24,6 @@ pub fn TeamNames.add(edit self, name: Str) -> Player? {
   player
 }
 
-pub fn TeamNames.has(self, player: Player) -> Bool { @spellings.has(player) }
-
 pub fn TeamNames.spell(self, player: Player) -> Str {
   from self
 

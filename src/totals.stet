@@ -386,8 +386,7 @@ fn roster_of(plays: [Play], team: Team) -> Roster {
     }
 
     if play.team != team { continue }
-    if play.player is some(player) { roster.get_or_insert(player, Set()).add(play.period) }
-    if play.action is :substitution(enters) { roster.get_or_insert(enters, Set()).add(play.period) }
+    for player in play.players() { roster.get_or_insert(player, Set()).add(play.period) }
   }
 
   roster
