@@ -187,5 +187,4 @@ pub data Game {
   names: PerTeam<TeamNames>,
   plays: List<Play>,  // Each period begins with a play for its start, and ends with one at 0:00.
   final: PerTeam<FinalScore>,
-  transcript: Text,  // The text of the log's rows, which is the same however its file was saved.
 }

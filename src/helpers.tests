@@ -4,6 +4,7 @@ import ./court { Five }
 import ./game { Game, Team }
 import ./log
 import ./renames
+import ./season { Entry }
 import ./sides { Side }
 
 // A log between the Ants and the Bats, of which the Ants are the first. `rows` begin at line 4.
@@ -17,11 +18,18 @@ pub fn log_of(rows: [Text], final: (Int, Int) = (0, 0)) -> Text {
   (opening + ["1,12:00,Ants,timeout,,"] + rows + finals).join("\n")
 }
 
-pub fn game_of(rows: [Text], final: (Int, Int) = (0, 0)) -> Game { log.read(log_of(rows, final)) }
+pub fn game_of(rows: [Text], final: (Int, Int) = (0, 0)) -> Game {
+  log.read(log_of(rows, final)).game
+}
 
 // One team's side of the game, with these values of `--rename`.
 pub fn side_in(game: Game, renamed: [Text] = [], team: Team = :first) -> Side {
   Side.of(game, analyze(game), team, renames.parse(renamed))
+}
+
+// What a season keeps of the game, with these values of `--rename`.
+pub fn entry_of(game: Game, renamed: [Text]) -> Entry {
+  Entry.of("log", log.Contents { game, transcript: "" }, renames.parse(renamed))
 }
 
 // Rows that show players on the court as a period opens. Each letter is a player's name.

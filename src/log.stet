@@ -7,6 +7,12 @@ import ./game {
 import ./names
 import ./team_names { TeamNames }
 
+pub data Contents {
+  game: Game,
+  // The text of its rows, which is the same however its file was saved. It's for spotting copies.
+  transcript: Text,
+}
+
 // A log that doesn't follow the format. One that follows it may still contradict itself.
 pub data Unreadable { line: Int, reason: Text }
 
@@ -54,8 +60,8 @@ type Draft {
   claim is_in_order(@plays)
   claim @finals.is_empty() or not @plays.is_empty()
 
-pub fn read(bytes: [u8]) -> Game {
-  claim if succeeds { is_whole_game(result.plays) }
+pub fn read(bytes: [u8]) -> Contents {
+  claim if succeeds { is_whole_game(result.game.plays) }
 
   var draft = Draft {}, transcript = "", last_line = 1
   {
@@ -73,7 +79,7 @@ pub fn read(bytes: [u8]) -> Game {
     fail Unreadable { line: e.line, reason: "{e.kind.message()}" }
   }
 
-  draft.finish(last_line, transcript)
+  Contents { game: draft.finish(last_line), transcript }
 }
 
 fn decode(bytes: [u8]) -> Str {
@@ -281,16 +287,11 @@ fn Draft.player(edit self, row: Row, team: Team, name: Str) -> Player {
     else fail row.refusal("'{name}' isn't a name: leave an unknown player blank")
 }
 
-fn Draft.finish(take self, line: Int, take transcript: Text) -> Game {
+fn Draft.finish(take self, line: Int) -> Game {
   (some(first), some(second)) = (@finals.get(:first), @finals.get(:second))
     else fail Unreadable { line, reason: "the log ends without a final score for each team" }
   final = PerTeam { first, second }
 
   @end_period(line)
-  Game {
-    names: PerTeam { first: @teams[0], second: @teams[1] },
-    plays: take @plays,
-    final,
-    transcript,
-  }
+  Game { names: PerTeam { first: @teams[0], second: @teams[1] }, plays: take @plays, final }
 }

@@ -1,6 +1,8 @@
 const opening = "period,clock,team,event,player,detail\n1,12:00,,start,,\n"
 const finals = "1,0:00,A,final,,0\n1,0:00,B,final,,0\n"
 
+fn game_in(text: [u8]) -> Game { read(text).game }
+
 fn refusal(text: [u8]) -> Text {
   _ = read(text) catch e { return "{e.line}: {e.reason}" }
   "accepted"
@@ -12,7 +14,7 @@ fn spelled(game: Game) -> List<Text> {
 }
 
 test "a log is read into plays, with an end for each period" {
-  game = read("""
+  game = game_in("""
     period,clock,team,event,player,detail
     1,12:00,,start,,
     1,11:30,Owls,made,Ann,3
@@ -29,7 +31,7 @@ test "a log is read into plays, with an end for each period" {
 }
 
 test "a spreadsheet's export is read, with its columns in any order" {
-  game = read(
+  game = game_in(
     "\u{feff}Event, Period,Clock,Note,Team,Player,Detail\r\nStart,1,12:00,,,,\r\n,,,,,,\r\n"
       + "Made,1,9:00,dunk,A,\"Lee, J.\", 2\r\nfinal,1,0:00,,A,,2\r\nfinal,1,0:00,,B,,0\r\n"
   )
@@ -37,27 +39,28 @@ test "a spreadsheet's export is read, with its columns in any order" {
 }
 
 test "a cell with only a no-break space names nobody" {
-  expect read(opening + "1,9:00,A,rebound,\u{a0},\n" + finals).plays[1].player is none
+  expect game_in(opening + "1,9:00,A,rebound,\u{a0},\n" + finals).plays[1].player is none
 }
 
 test "a stand-in for nobody isn't taken for a player" {
   expect refusal(opening + "1,9:00,A,rebound,TEAM,\n" + finals)
     == "3: 'TEAM' isn't a name: leave an unknown player blank"
-  expect read(opening + "1,9:00,A,rebound,\u{200b},\n" + finals).plays[1].player is none
+  expect game_in(opening + "1,9:00,A,rebound,\u{200b},\n" + finals).plays[1].player is none
 }
 
 test "the teams are in the order that the plays first name them, even in a timeout" {
-  expect read(opening + "1,9:00,B,timeout,,\n1,8:00,A,on,Ann,\n" + finals).names.first.team == "B"
+  expect game_in(opening + "1,9:00,B,timeout,,\n1,8:00,A,on,Ann,\n" + finals).names.first.team
+    == "B"
 }
 
 test "a name keeps its first spelling within its team" {
-  game = read(opening + "1,9:00,A,on,Éva,\n1,9:00,a,on, éVA ,\n1,9:00,B,on,ÉVA,\n" + finals)
+  game = game_in(opening + "1,9:00,A,on,Éva,\n1,9:00,a,on, éVA ,\n1,9:00,B,on,ÉVA,\n" + finals)
   expect spelled(game) == ["Éva", "Éva", "ÉVA"]
 }
 
 test "one player isn't taken for two" {
   (name, again) = each(("J Lee", "J\u{a0}Lee"), ("O'Neal", "O’Neal"), ("Işık", "IŞIK"))
-  game = read(opening + "1,9:00,A,on,{name},\n1,9:00,A,on,{again},\n" + finals)
+  game = game_in(opening + "1,9:00,A,on,{name},\n1,9:00,A,on,{again},\n" + finals)
   expect game.plays[2].player == game.plays[1].player
 }
 
@@ -86,7 +89,7 @@ const bench_events: List<Text> = ["technical", "ejection", "timeout"]
 
 test "each event on the court shows its player to be there" {
   (event, detail, action) = each(court_events)
-  play = read(opening + "1,9:00,A,{event},Ann,{detail}\n" + finals).plays[1]
+  play = game_in(opening + "1,9:00,A,{event},Ann,{detail}\n" + finals).plays[1]
   expect play
     == Play { line: 3, period: 1, clock: 5400, elapsed: 1800, team: :first, player: "ann", action }
 }
@@ -97,18 +100,18 @@ test "every event is tried as one on the court or one on the bench" {
 }
 
 test "a timeout needs no team, and keeps its place on the clock" {
-  game = read(opening + "1,9:00,,timeout,,\n" + finals)
+  game = game_in(opening + "1,9:00,,timeout,,\n" + finals)
   expect game.plays.map(play => (play.clock, play.elapsed)) == [(7200, 0), (5400, 1800), (0, 7200)]
 }
 
 test "what can happen on the bench doesn't put anyone on the court" {
-  game = read(opening + "1,9:00,A,{each(bench_events)},Ann,\n" + finals)
+  game = game_in(opening + "1,9:00,A,{each(bench_events)},Ann,\n" + finals)
   expect game.plays.all(play => play.player is none)
 }
 
 test "an ejection names who's ejected, unless it's blank for a coach" {
   rows = "1,9:00,A,on,Ann,\n1,9:00,A,ejection,ANN,\n1,9:00,A,ejection,,\n"
-  plays = read(opening + rows + finals).plays
+  plays = game_in(opening + rows + finals).plays
   expect plays[2].action == :ejection("ann") and plays[3].action == :other
 }
 
@@ -139,7 +142,7 @@ test "a bad row is refused with its line and the reason" {
 }
 
 test "a quoted cell can have several lines, which all count" {
-  game = read(opening + "1,6:00,A,missed,Ann,\"long,\nand wide\"\n1,5:00,A,on,Bo,\n" + finals)
+  game = game_in(opening + "1,6:00,A,missed,Ann,\"long,\nand wide\"\n1,5:00,A,on,Bo,\n" + finals)
   expect game.plays.map(play => play.line) == [2, 3, 5, 7]
 }
 
@@ -182,6 +185,6 @@ test "wherever two quotes stray, a log is refused or all its rows are read" {
   (first, last, column) = (each(0..7), each(0..7), each(0..7))
   cells[first][column].insert(0, "\"")
   cells[last][column].add("\"")
-  game = read(cells.map(row => row.join(",")).join("\n")) catch _ { return }
+  game = game_in(cells.map(row => row.join(",")).join("\n")) catch _ { return }
   expect game.plays.map(play => play.line) == [2, 3, 4, 5, 7]
 }

@@ -60,7 +60,7 @@ fn run_game(file: cli.FileOrDash) -> u8 {
   }
 
   // Every log that's read is analyzed, and that analysis is the one that's reported.
-  claim after log.read(_) returned logged { analyze(logged) called }
+  claim after log.read(_) returned logged { analyze(logged.game) called }
   claim before report.text(logged, found) { analyze(logged) returned found }
   claim before io.write_stdout(written) {
     any report.text(_, _) returned text { written == text.bytes }
@@ -73,8 +73,9 @@ fn run_game(file: cli.FileOrDash) -> u8 {
 
   bytes = io.reader_or_stdin(file.path()).read_all() catch e { return report_error(2, "{e}") }
 
-  game = log.read(bytes) catch e { return report_error(2, "line {e.line}: {e.reason}") }
+  contents = log.read(bytes) catch e { return report_error(2, "line {e.line}: {e.reason}") }
 
+  game = contents.game
   analysis = analyze(game)
   io.write_stdout(report.text(game, analysis)) catch e {
     return report_error(3, "the output is incomplete: {e}")
@@ -137,19 +138,19 @@ fn run_season(options: Options) -> u8 {
       continue
     }
 
-    game = log.read(bytes) catch e {
+    contents = log.read(bytes) catch e {
       exit_code = report_error(2, "{file.text()}: line {e.line}: {e.reason}")
       continue
     }
 
-    if seen.get(game.transcript) is some(first) {
+    if seen.get(contents.transcript) is some(first) {
       exit_code =
         report_error(2, "{file.text()}: the same as {first}, so its game would count twice")
       continue
     }
 
-    seen[game.transcript] = file.text()
-    entries.push(Entry.of(file.text(), game, renamed))
+    seen[contents.transcript] = file.text()
+    entries.push(Entry.of(file.text(), contents, renamed))
   }
 
   if exit_code != 0 { return exit_code }

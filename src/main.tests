@@ -269,6 +269,6 @@ test "a damaged log is refused or reported on" (position: u16, new_byte: u8?) {
   var input = copy example.bytes
   index = Int(position) % input.size
   if new_byte is some(byte) { input[index] = byte } else { input.truncate(index) }
-  game = log.read(input) catch _ { return }
+  game = (log.read(input).game) catch _ { return }
   expect report.text(game, analyze(game)).starts_with("Final: ")
 }

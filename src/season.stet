@@ -3,7 +3,8 @@ part proofs/season
 
 import ./analysis { analyze }
 import ./findings { Finding }
-import ./game { FinalScore, Game, PerTeam, Player, Team, is_whole_game }
+import ./game { FinalScore, PerTeam, Player, Team, is_whole_game }
+import ./log { Contents }
 import ./names { NameKey }
 import ./renames { Renames, Renaming }
 import ./sides { Figure, Side, Subject, lineups_margin, total_margin }
@@ -19,21 +20,23 @@ pub data Entry {
   sides: PerTeam<Side>,
 }
 
-pub fn Entry.of(log: Str, game: Game, renames: Renames) -> Entry {
-  proved require is_whole_game(game.plays)
+pub fn Entry.of(log: Str, contents: Contents, renames: Renames) -> Entry {
+  proved require is_whole_game(contents.game.plays)
   claim every team: Team {
-    if analyze(game) returns found and Side.of(game, found, team, renames) returns side {
+    if analyze(contents.game) returns found
+        and Side.of(contents.game, found, team, renames) returns side {
       identical(result.sides.of(team), side)
     }
   }
 
   // It has the log's own problems and the renames' clashes, and without those just the log's.
-  claim if analyze(game) returns found {
+  claim if analyze(contents.game) returns found {
     spec clashes = result.sides.first.clashes + result.sides.second.clashes
     is_permutation(result.findings, found.findings + clashes)
       and (not clashes.is_empty() or identical(result.findings, found.findings))
   }
 
+  game = contents.game
   analysis = analyze(game)
   first = Side.of(game, analysis, :first, renames)
   second = Side.of(game, analysis, :second, renames)

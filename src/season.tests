@@ -1,5 +1,5 @@
 import ./log
-import ./helpers { game_of, log_of, on, side_in }
+import ./helpers { entry_of, game_of, log_of, on, side_in }
 
 // The Ants' side of a game that has these openers.
 fn side_of(openers: Str, rows: [Text] = [], final: (Int, Int) = (0, 0)) -> Side {
@@ -54,7 +54,7 @@ test "someone who's only ejected from the bench isn't spelled by that game" {
 test "teams go by most games and then by name, and don't share a player" {
   var counted = List<Side>()
   for name in ["Owls", "Elks", "OWLS", "Bees"] {
-    counted.push(side_in(log.read(log_of(on(1, "Ants", "a")).replace(",Ants,", ",{name},"))))
+    counted.push(side_in(log.read(log_of(on(1, "Ants", "a")).replace(",Ants,", ",{name},")).game))
   }
 
   expect add_up(counted).map(team => "{team.name} {brief(team)[0]}")
@@ -63,7 +63,7 @@ test "teams go by most games and then by name, and don't share a player" {
 
 // The Ants' rows and problems in one game, when x and y are renamed e.
 fn renamed(rows: [Text], final: (Int, Int) = (0, 0)) -> (List<Text>, List<Text>) {
-  entry = Entry.of("log", game_of(rows, final), renames.parse(["Ants:x=e", "Ants:y=e"]))
+  entry = entry_of(game_of(rows, final), ["Ants:x=e", "Ants:y=e"])
   problems = entry.findings.filter(it => it.team == :first).map(it => it.describe(entry.names))
   (brief(add_up([entry.sides.first])[0]), problems)
 }

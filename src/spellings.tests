@@ -26,7 +26,7 @@ test "a cell that names nobody is refused at its line, or puts nobody on" (seed:
   cell.add(run_of(edit rng, unseen + spaces + signs))
 
   row = one_of(edit rng, ["rebound,{cell},", "on,{cell},", "sub,{cell},f", "sub,a,{cell}"])
-  game = log.read(log_of(on(1, "Ants", "abcd") + ["1,5:00,Ants,{row}"])) catch e {
+  game = (log.read(log_of(on(1, "Ants", "abcd") + ["1,5:00,Ants,{row}"])).game) catch e {
     expect e.line == 8
     return
   }
@@ -101,10 +101,11 @@ test "a team or a player is the same however the name is typed" (seed: u32) {
 
   (name, again) = (type_out(edit rng, parts), type_out(edit rng, parts))
   rows = on(1, "Ants", "abc") + ["1,9:00,Ants,steal,{name},", "1,5:00,Ants,sub,{again},f"]
-  expect analyze(log.read(log_of(rows))).stints.map(it => it.fives.first.names().size) == [4, 4]
+  expect analyze(log.read(log_of(rows)).game).stints.map(it => it.fives.first.names().size)
+    == [4, 4]
 
   renamed = log_of(rows).replace(",Ants,sub", ",The {again},sub").replace(",Ants,", ",The {name},")
-  expect analyze(log.read(renamed)) == analyze(log.read(log_of(rows)))
+  expect analyze(log.read(renamed).game) == analyze(log.read(log_of(rows)).game)
 }
 
 test "every apostrophe matches every other, and is never taken for an accent or a name" {

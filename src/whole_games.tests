@@ -158,7 +158,7 @@ fn Match.tally(self, team: Int, players: [Text]) -> Tally {
 
 // Checks everything that's stated as fact, and returns whether the log had no problems.
 fn Match.check_facts(self) -> Bool {
-  logged = log.read(@rows.join("\n"))
+  logged = log.read(@rows.join("\n")).game
   found = analyze(logged)
   for team in Team.all {
     at = if logged.names.of(team).team == "Ants" { 0 } else { 1 }
@@ -248,7 +248,7 @@ test "a full log gives the true stints and totals" (seed: u32) {
 
 test "a full log's report is the true one, line for line" (seed: u32) {
   played = play(seed, true)
-  logged = log.read(played.rows.join("\n"))
+  logged = log.read(played.rows.join("\n")).game
   expect squeezed(report.text(logged, analyze(logged))) == played.true_report()
 }
 
@@ -268,7 +268,7 @@ test "when a play is lost from the log, all that's stated is true" (seed: u32, c
 // Checks the facts of a log with a misplaced row, if the rows of the team that it's under show
 // that.
 fn Match.check_if_noticed(self, row: Str) {
-  logged = log.read(@rows.join("\n"))
+  logged = log.read(@rows.join("\n")).game
   team = row.split(',').list()[2]
   if analyze(logged).findings.any(it => logged.names.of(it.team).team == team) {
     _ = @check_facts()

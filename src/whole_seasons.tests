@@ -5,9 +5,9 @@ import ./analysis { Analysis, analyze }
 import ./court
 import ./ejections { Ejections }
 import ./game { Game, Team }
+import ./helpers { entry_of }
 import ./log
-import ./renames { Renames }
-import ./season { Entry, TeamSeason }
+import ./season { TeamSeason }
 import ./season_report
 import ./totals { Tally, Total }
 
@@ -58,19 +58,15 @@ fn random_game(edit rng: random.Rng, respells: Bool) -> Game {
 
   if rng.chance(0.1) { points[0] += 3 }
   for side in 0..2 { rows.push("2,0:00,{teams[side]},final,,{points[side]}") }
-  log.read(rows.join("\n")) catch _ { panic("the log is well formed") }
+  (log.read(rows.join("\n")).game) catch _ { panic("the log is well formed") }
 }
 
 fn random_games(edit rng: random.Rng, respells: Bool = false) -> List<Game> {
   List.filled_by(1 + rng.below(6), _ => random_game(edit rng, respells))
 }
 
-fn season_of(
-  games: [Game],
-  only_clean: Bool,
-  renamed: Renames = renames_of(""),
-) -> List<TeamSeason> {
-  season.add_up(season.counted_sides(games.map(game => Entry.of("log", game, renamed)), only_clean))
+fn season_of(games: [Game], only_clean: Bool, renamed: [Text] = []) -> List<TeamSeason> {
+  season.add_up(season.counted_sides(games.map(game => entry_of(game, renamed)), only_clean))
 }
 
 fn lowered(names: [Text]) -> List<Text> { names.map(name => name.lower_ascii()).sorted() }
@@ -183,9 +179,7 @@ fn parts_in(game: Game, olds: Str) -> List<Played> {
   })
 }
 
-fn renames_of(olds: Str) -> Renames {
-  renames.parse(olds.char_list().map(it => "x:{it}=A")) catch _ { panic("they're well formed") }
-}
+fn renames_of(olds: Str) -> List<Text> { olds.char_list().map(it => "x:{it}=A") }
 
 fn compare_with_model(games: [Game], only_clean: Bool, olds: Str) {
   var counted = games.flat_map(game => parts_in(game, olds))
@@ -224,7 +218,7 @@ test "a renaming has a problem just where it clashes, and leaves the log's own" 
   var rng = random.new(seed)
   game = random_game(edit rng, true)
   olds = ["hi", "hig"][rng.below(2)]
-  entry = Entry.of("log", game, renames_of(olds))
+  entry = entry_of(game, renames_of(olds))
   own = entry.findings.filter(it => it.problem is not :clash(_))
   expect own == analyze(game).findings
   expect (entry.findings != own) == parts_in(game, olds).any(it => it.has_clash())
@@ -334,8 +328,8 @@ test "however briefly a renaming puts a player on twice, each period's first lin
     if line is some(first) { lines.push(first) }
   }
 
-  game = log.read(rows.join("\n") + "\n2,0:00,x,final,,0\n2,0:00,y,final,,0")
-  entry = Entry.of("log", game, renames_of("hi"))
+  game = log.read(rows.join("\n") + "\n2,0:00,x,final,,0\n2,0:00,y,final,,0").game
+  entry = entry_of(game, renames_of("hi"))
   expect entry.findings.filter(it => it.team == :first).map(it => it.line) == lines
   expect entry.sides.first.is_left_out(true) == not lines.is_empty()
   for row in season.add_up([entry.sides.first])[0].rows {
