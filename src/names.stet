@@ -14,13 +14,29 @@ pub fn trim(text: Str) -> Str {
 // The key of one of a team's players. It's none for what logs write where they have no player, such
 // as "?", "-", "TEAM" or the team's own name.
 pub fn player_key(text: Str, team: NameKey) -> NameKey? {
-  // Signs are dropped both before and after, since the plain form of one like ™ has letters.
-  word = without_signs(unicode.nfc(plain_form(without_signs(text))))
-
-  // R writes NA for a blank, but Na is a surname.
-  if word.is_empty() or word == "NA" or stand_ins.has(word.lower_ascii()) { return none }
+  if is_stand_in(text) { return none }
   player = key(text)
   if player == team { none } else { player }
+}
+
+fn is_stand_in(text: Str) -> Bool {
+  word = bare_word(text)
+
+  // R writes NA for a blank, but Na is a surname.
+  word.is_empty() or word == "NA" or stand_ins.has(word.lower_ascii())
+}
+
+// The text in its plain form, with no signs around it.
+fn bare_word(text: Str) -> Text {
+  // Signs go first, since the plain form of one like ™ has letters.
+  plain = plain_form(without_signs(text))
+
+  // The plain form has each accent apart from its letter. NFC joins them again, or a last accent
+  // would be dropped as a sign, and Noné would be None.
+  composed = unicode.nfc(plain)
+
+  // The plain form of a letter may have signs too, as ŉ has an apostrophe.
+  without_signs(composed)
 }
 
 // Drops all that's around the text's letters and digits.
