@@ -149,9 +149,7 @@ fn first_overlap(period: [Play], team: Team, ejections: Ejections, renaming: Ren
     invariant every earlier in 0..at { not overlaps_at(period, team, renaming, earlier) }
 
     if at > 0 and not play.is_sub_by(team) { continue }
-    var keys = fives[at].names()
-    if play.team == team and play.action is :substitution(enters) { keys.push(enters) }
-    if two_of_one_player(keys, renaming) is some((one, other)) {
+    if two_of_one_player(fives[at].with_incoming(play, team), renaming) is some((one, other)) {
       return Finding.at(play, team, :clash(:overlapping([one, other])))
     }
   }

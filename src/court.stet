@@ -7,9 +7,9 @@ part proofs/court
 
 import ./ejections { Ejections, is_ejected }
 import ./findings { Ejected, Finding, Opener, names_line }
-import ./spreading { spreads_dispute, is_first_to_spread }
 import ./game { PerTeam, Play, Player, Team, period_around, period_start }
 import ./given_names { GivenNames }
+import ./spreading { is_first_to_spread, spreads_dispute }
 
 pub const team_size = 5
 
@@ -49,6 +49,17 @@ pub fn Five.names(self) -> List<Player> {
     :shown(players) => players.keys().sorted()
     :disputed(_) => []
   }
+}
+
+// Those who are known, and then whoever the play brings in for their team.
+pub fn Five.with_incoming(self, play: Play, team: Team) -> List<Player> {
+  claim every player: Player {
+    result.has(player) == (@has(player) or play.brings_in(team, player))
+  }
+
+  var players = @names()
+  if play.team == team and play.action is :substitution(enters) { players.push(enters) }
+  players
 }
 
 pub data Rotation {
@@ -394,9 +405,7 @@ fn find_ejected(period: [Play], team: Team, fives: [Five], ejections: Ejections)
   for at, play in period {
     invariant every earlier in 0..at { not defies_ejection(ejections.plays, period, team, earlier) }
 
-    var players = fives[at].names()
-    if play.team == team and play.action is :substitution(enters) { players.push(enters) }
-    ejected = players.filter_map(player => Ejected {
+    ejected = fives[at].with_incoming(play, team).filter_map(player => Ejected {
       player,
       line: try ejections.line_before(team, player, play.elapsed),
       comes_in: play.brings_in(team, player),
@@ -413,7 +422,7 @@ fn disputed(period: [Play], team: Team, take findings: List<Finding>) -> Rotatio
   var since_line = period[0].line, fives = List<Five>()
   for play in period {
     fives.push(:disputed(since_line))
-    if play.team == team and play.action is :substitution(_) { since_line = play.line }
+    if play.is_sub_by(team) { since_line = play.line }
   }
 
   Rotation { fives, findings }
