@@ -1,7 +1,7 @@
 // Helpers for the other tests, which build logs and shorten what's worked out from them.
 import ./analysis { analyze }
 import ./court { Five }
-import ./game { Game, Team }
+import ./game { Game, Player, Team }
 import ./log
 import ./renames
 import ./season { Entry }
@@ -37,9 +37,12 @@ pub fn on(period: Int, team: Str, letters: Str) -> List<Text> {
   letters.char_list().map(letter => "{period},12:00,{team},on,{letter},")
 }
 
+// The players' keys, for a test to join or to compare with names in lower case.
+pub fn texts_of(players: [Player]) -> List<Text> { players.map(player => Text(player)) }
+
 pub fn letters_of(five: Five) -> Text {
   match five {
-    :shown(players) => players.keys().sorted().join("")
+    :shown(players) => texts_of(players.keys()).sorted().join("")
     :disputed(_) => "disputed"
   }
 }

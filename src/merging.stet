@@ -9,8 +9,7 @@ import ./stints { Stint, points_in, points_with, time_with }
 
 pub data Merged { game: Game, analysis: Analysis }
 
-// A stint may lose a player, and clashes.stet says
-// why.
+// A stint may lose a player, and clashes.stet says why.
 pub fn merge(game: Game, analysis: Analysis, team: Team, renaming: Renaming) -> Merged {
   claim result.game.final == game.final
   claim every side: Team { result.game.names.of(side).team == game.names.of(side).team }

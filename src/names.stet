@@ -1,8 +1,9 @@
 // What counts as a name, and as the same name. A slip in either could hide a gap in a five.
 import unicode
 
-// A name's `key`, which is the same however it's typed.
-pub type NameKey = Text
+// A name's `key`, which is the same however it's typed. It can't be mixed up with a spelling, which
+// is a Text.
+pub type NameKey = distinct Text
 
 const stand_ins: List<Text> = ["team", "unknown", "none", "null", "n/a"]
 
@@ -49,7 +50,7 @@ fn is_letter_or_digit(c: Char) -> Bool {
 // It's the same for each way of typing a name. Accents and punctuation still tell names apart.
 pub fn key(name: Str) -> NameKey {
   // The Turkish İ folds to an i with a second dot.
-  unicode.words(unicode.name_key(plain_form(name))).join(" ").replace("i\u{307}", "i")
+  NameKey(unicode.words(unicode.name_key(plain_form(name))).join(" ").replace("i\u{307}", "i"))
 }
 
 // It has no invisible characters, and one form for each other character, but keeps its case.

@@ -1,8 +1,8 @@
-import ./helpers { game_of, on, side_in }
+import ./helpers { game_of, on, side_in, texts_of }
 
 fn brief(side: Side) -> List<Text> {
   side.figures.map(
-    it => "{it.subject.kind.name} {it.subject.players.join("")} {it.tally.plus_minus()}"
+    it => "{it.subject.kind.name} {texts_of(it.subject.players).join("")} {it.tally.plus_minus()}"
   )
 }
 

@@ -2,7 +2,7 @@
 import random
 import ./analysis { analyze }
 import ./log
-import ./helpers { log_of, on }
+import ./helpers { log_of, on, texts_of }
 import ./names
 import ./renames
 
@@ -31,7 +31,8 @@ test "a cell that names nobody is refused at its line, or puts nobody on" (seed:
     return
   }
 
-  expect analyze(game).stints.map(stint => stint.fives.first.names().join("/")) == ["a/b/c/d"]
+  expect analyze(game).stints.map(stint => texts_of(stint.fives.first.names()).join("/"))
+    == ["a/b/c/d"]
 }
 
 // Any of its characters may be full-width, or have invisible ones after it.

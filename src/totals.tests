@@ -98,7 +98,7 @@ fn random_period(edit rng: random.Rng, period: Int) -> List<Text> {
 }
 
 // How long these players were all on, if `fives` were on at the period's plays.
-fn time_together(period: [Play], fives: [List<Text>], players: [Player]) -> Int {
+fn time_together(period: [Play], fives: [List<Player>], players: [Player]) -> Int {
   var time = 0
   for at in 1..period.size {
     if players.all(player => fives[at].has(player)) {

@@ -3,7 +3,7 @@ import random
 import ./analysis { analyze }
 import ./game { Team }
 import ./log
-import ./helpers { squeezed }
+import ./helpers { squeezed, texts_of }
 import ./report
 import ./totals { Tally }
 
@@ -171,7 +171,7 @@ fn Match.check_facts(self) -> Bool {
         (from, to) = (min(stint.from, spell.from), max(stint.to, spell.to))
         if from <= to { continue }
         expect from == left
-        expect stint.fives.of(team).names().all(name => spell.ten[at].has(name))
+        expect texts_of(stint.fives.of(team).names()).all(name => spell.ten[at].has(name))
         left = to
       }
 
@@ -184,13 +184,13 @@ fn Match.check_facts(self) -> Bool {
 
     sums = totals.add_up(logged, found, team)
     stated = (sums.players + sums.lineups).filter(total => total.is_certain)
-    for total in stated { expect total.tally == @tally(at, total.players) }
+    for total in stated { expect total.tally == @tally(at, total.spellings) }
 
     if not found.findings.is_empty() { continue }
 
     for spell in @spells.filter(it => it.tally(at) != Tally {}) {
-      expect stated.any(total => total.players == spell.ten[at])
-      expect spell.ten[at].all(name => stated.any(total => total.players == [name]))
+      expect stated.any(total => total.spellings == spell.ten[at])
+      expect spell.ten[at].all(name => stated.any(total => total.spellings == [name]))
     }
   }
 

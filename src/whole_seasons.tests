@@ -4,8 +4,8 @@ import random
 import ./analysis { Analysis, analyze }
 import ./court
 import ./ejections { Ejections }
-import ./game { Game, Team }
-import ./helpers { entry_of }
+import ./game { Game, Player, Team }
+import ./helpers { entry_of, texts_of }
 import ./log
 import ./season { TeamSeason }
 import ./season_report
@@ -74,8 +74,8 @@ fn lowered(names: [Text]) -> List<Text> { names.map(name => name.lower_ascii()).
 // One team's game, worked out as it is without --season. Its `olds` are renamed A.
 data Played { game: Game, analysis: Analysis, team: Team, olds: Text = "" }
 
-fn Played.renamed(self, names: [Text]) -> List<Text> {
-  lowered(names.map(name => if @olds.contains(name.lower_ascii()) { "a" } else { name }))
+fn Played.renamed(self, players: [Player]) -> List<Text> {
+  lowered(texts_of(players).map(name => if @olds.contains(name) { "a" } else { name }))
 }
 
 // In a period that isn't contradicted, player a is on under two names or comes in while on.
@@ -122,7 +122,7 @@ fn Played.rows(self, kind: Str) -> List<Total> {
 }
 
 fn Played.names_in(self, period: Int, name: Text) -> Bool {
-  players = "abcdefghi".char_list().map(it => "{it}").filter(it => @renamed([it]) == [name])
+  players = "abcdefghi".char_list().map(it => Player("{it}")).filter(it => @renamed([it]) == [name])
   @game.plays.any(
     play => play.period == period
       and players.any(it => play.needs(@team, it) or play.brings_in(@team, it))
