@@ -139,6 +139,11 @@ fn summarize(game: Game, analysis: Analysis, team: Team, take found: List<Findin
     tally: totals.tally_all(analysis.stints, team),
   })
 
+  prove lineups_margin(figures) == total_margin(figures)
+  prove every subject: Subject {
+    figures.count(it => it.subject == subject) == times_listed(subject, own)
+  }
+
   final_margin = game.final.of(team).points - game.final.of(team.opponent()).points
   Side {
     team: game.names.of(team).team,

@@ -30,8 +30,16 @@ pub fn TeamNames.spell(self, player: Player) -> Str {
   @spellings.get(player) else panic("a game's players all come from its log")
 }
 
+// `spelled` has one name for each of these players, which is the log's spelling of them.
+pub spec fn TeamNames.are_spellings(self, spelled: [Text], players: [Player]) -> Bool {
+  spelled.size == players.size
+    and every player in players { @spellings.get(player) is some(it) and spelled.has(it) }
+}
+
 // They're in the order of their spellings, which needn't be that of their keys.
 pub fn TeamNames.spell_all(self, players: [Player]) -> List<Text> {
+  claim @are_spellings(result, players)
+
   var spelled = players.map(player => copy @spell(player))
   spelled.sort()
   spelled

@@ -126,6 +126,7 @@ spec fn is_total_of_player(total: Total, game: Game, analysis: Analysis, team: T
   opaque
   [player] = total.players else return false
   is_tally_of(total.tally, analysis.stints, team, [player])
+    and game.names.of(team).are_spellings(total.spellings, total.players)
     and total.is_certain == not is_player_in_doubt(player, game, analysis, team)
 }
 
@@ -133,6 +134,7 @@ spec fn is_total_of_player(total: Total, game: Game, analysis: Analysis, team: T
 spec fn is_total_of_lineup(total: Total, game: Game, analysis: Analysis, team: Team) -> Bool {
   opaque
   is_lineup(total.players)
+    and game.names.of(team).are_spellings(total.spellings, total.players)
     and is_tally_of(total.tally, analysis.stints, team, total.players)
     and total.is_certain == not is_lineup_in_doubt(total.players, game, analysis, team)
 }
@@ -386,10 +388,14 @@ fn roster_of(plays: [Play], team: Team) -> Roster {
     }
 
     if play.team != team { continue }
-    for player in play.players() { roster.get_or_insert(player, Set()).add(play.period) }
+    add_to_roster(edit roster, play.players(), play.period)
   }
 
   roster
+}
+
+fn add_to_roster(edit roster: Roster, players: [Player], period: Int) {
+  for player in players { roster.get_or_insert(player, Set()).add(period) }
 }
 
 // Whether this player might be one of the unknown ones. Unless the period is disputed, we know all
