@@ -11,24 +11,27 @@ pub spec fn is_given(plays: [Play], team: Team, player: Player) -> Bool {
   }
 }
 
-pub type GivenNames { given: Set<(Team, Player)>, pub readonly plays: ProofOnly<List<Play>> }
+pub type GivenNames { given: Map<Team, Set<Player>>, pub readonly plays: ProofOnly<List<Play>> }
   claim are_given(@given, @plays)
 
-spec fn are_given(given: Set<(Team, Player)>, plays: [Play]) -> Bool {
-  every team: Team, player: Player { given.has((team, player)) == is_given(plays, team, player) }
+spec fn are_given(given: Map<Team, Set<Player>>, plays: [Play]) -> Bool {
+  every team: Team, player: Player {
+    (given.get(team) is some(names) and names.has(player)) == is_given(plays, team, player)
+  }
 }
 
 pub fn GivenNames.of(plays: [Play]) -> GivenNames {
   claim identical(result.plays, plays)
 
-  var given = Set<(Team, Player)>()
+  var given = Map<Team, Set<Player>>()
   for at, play in plays {
     invariant are_given(given, plays[..at])
 
     team = play.team else continue
-    given.extend(play.players().map(player => (team, player)))
-    if play.action is :ejection(ejected) { given.add((team, ejected)) }
-    if play.charged is some(charged) { given.add((team, charged)) }
+    edit names = given.get_or_insert(team, Set())
+    names.extend(play.players())
+    if play.action is :ejection(ejected) { names.add(ejected) }
+    if play.charged is some(charged) { names.add(charged) }
   }
 
   GivenNames { given, plays: proof_only(plays) }
@@ -37,5 +40,5 @@ pub fn GivenNames.of(plays: [Play]) -> GivenNames {
 pub fn GivenNames.has(self, team: Team, player: Player) -> Bool {
   claim result == is_given(@plays, team, player)
 
-  @given.has((team, player))
+  @given.get(team) is some(names) and names.has(player)
 }

@@ -79,7 +79,7 @@ pub fn read(bytes: [u8]) -> Contents {
     fail Unreadable { line: e.line, reason: "{e.kind.message()}" }
   }
 
-  Contents { game: draft.finish(last_line), transcript }
+  Contents { game: draft.finish(last_line), transcript: with_plain_breaks(transcript) }
 }
 
 fn decode(bytes: [u8]) -> Str {
@@ -111,11 +111,13 @@ fn cell(reader: csv.Reader, column: Str) -> Str {
   names.trim(reader.get(column) else panic("the header was checked"))
 }
 
-// Adds the row's six cells as CSV. A line break inside a cell changes with the file's own.
+// Adds the row's six cells as CSV.
 fn transcribe(edit transcript: Text, reader: csv.Reader) {
-  cells = columns.map(column => cell(reader, column).replace("\r\n", "\n").replace("\r", "\n"))
-  csv.add_exact_row(edit transcript, cells, ',')
+  csv.add_exact_row(edit transcript, columns.map(column => cell(reader, column)), ',')
 }
+
+// A line break inside a cell changes with the file's own, so a transcript has just one kind.
+fn with_plain_breaks(text: Str) -> Text { text.replace("\r\n", "\n").replace("\r", "\n") }
 
 fn parse_row(reader: csv.Reader) -> Row {
   line = reader.line

@@ -33,8 +33,8 @@ pub const between_names = " / "
 pub const unestablished_label = "(five not established)"
 
 fn describe_five(five: Five, names: TeamNames) -> Text {
-  if five is :disputed(_) { return "? (disputed)" }
-  var spellings = names.spell_all(five.names())
+  :shown(players) = five else return "? (disputed)"
+  var spellings = players.map(player => names.spell(player)).sorted()
   spellings.grow_to(team_size, "?")
   spellings.join(between_names)
 }
