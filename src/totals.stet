@@ -191,6 +191,10 @@ pub fn add_up(game: Game, analysis: Analysis, team: Team) -> Totals {
 
   var players = List<Total>()
   player_tallies = tally_players(analysis.stints, team, doubts.roster.keys())
+  prove every player: Player {
+    player_tallies.has(player) == are_in_game([player], game, analysis, team)
+  }
+
   for player, tally in player_tallies {
     invariant every total in players { is_total_of_player(total, game, analysis, team) }
     invariant every total in players { are_in_game(total.players, game, analysis, team) }
