@@ -33,7 +33,7 @@ pub fn season_file(name: Str) -> Text { text_of(season_files, name) }
 
 pub fn case_file(name: Str) -> Text { text_of(case_files, name) }
 
-fn text_of(files: [(Str, [u8])], name: Str) -> Text {
+pub fn text_of(files: [(Str, [u8])], name: Str) -> Text {
   (_, bytes) = files.first_where(file => file.0 == name) else panic("no such example")
   bytes.utf8_lossy()
 }

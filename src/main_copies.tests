@@ -18,12 +18,11 @@ test "a season refuses each copy of a log, and names both" with scenarios {
 
 test "a season with --rename still refuses a copy of a log" with scenarios {
   with_season(() => {
-    write_file("b.csv", edited("b.csv", [("Adams", "J. Adams"), ("adams", "J. ADAMS")]))
-    write_file("again.csv", scenarios.read_file("b.csv") else panic("it was written"))
-    expect run_command("--season --rename 'Owls:J. Adams=Adams' a.csv b.csv again.csv")
+    write_file("again.csv", season_file("initial.csv"))
+    expect run_command("--season --rename 'Owls:J. Adams=Adams' a.csv initial.csv again.csv")
       == CommandResult {
         exit_code: 2,
-        stderr: "plusminus: again.csv: the same as b.csv, so its game would count twice\n",
+        stderr: "plusminus: again.csv: the same as initial.csv, so its game would count twice\n",
       }
   })
 }

@@ -5,9 +5,8 @@ import ./main { case_file, csv_header, edited, season_file, with_season }
 
 test "--rename adds up a player's rows and lineups, in their own team only" with scenarios {
   with_season(() => {
-    write_file("b.csv", edited("b.csv", [("Adams", "J. Adams"), ("adams", "J. ADAMS")]))
-    expect run_command("--season --rename 'Owls:J. Adams=Adams' a.csv b.csv")
-      == CommandResult { stdout: season_file("renamed.txt") }
+    expect run_command("--season --rename 'Owls:J. Adams=Adams' a.csv initial.csv")
+      == CommandResult { stdout: season_file("renamed.txt").replace("examples/season/", "") }
   })
 }
 

@@ -7,8 +7,11 @@ test "a season's whole report" with scenarios {
   with_season(() => {
     expect run_command("--season a.csv away/b.csv")
       == CommandResult { stdout: season_file("sound.txt") }
-    expect run_command("--season a.csv gap.csv")
-      == CommandResult { exit_code: 1, stdout: season_file("gap.txt") }
+    expect run_command("--season a.csv gap.csv") == CommandResult {
+      exit_code: 1,
+      stdout: season_file("gap.txt").replace("examples/season/", ""),
+    }
+
     expect run_command("--season short.csv a.csv disputed.csv stray.csv")
       == CommandResult { exit_code: 1, stdout: season_file("doubts.txt") }
   })

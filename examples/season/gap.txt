@@ -1,9 +1,9 @@
 Games
-a.csv: Owls 5, Elks 2
-gap.csv: Owls 2, Elks 3
+examples/season/a.csv: Owls 5, Elks 2
+examples/season/gap.csv: Owls 2, Elks 3
 
 Problems in the logs
-gap.csv: line 2: Owls: the log shows only 4 of the five who opened period 1: Adams (line 3), Chen (line 4), Diaz (line 5), Evans (line 6)
+examples/season/gap.csv: line 2: Owls: the log shows only 4 of the five who opened period 1: Adams (line 3), Chen (line 4), Diaz (line 5), Evans (line 6)
 Below, Doubt counts the games whose problems may have changed a row, and ? marks that row.
 
 Elks players

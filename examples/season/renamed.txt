@@ -1,6 +1,6 @@
 Games
-a.csv: Owls 5, Elks 2
-b.csv: Bees 5, OWLS 2
+examples/season/a.csv: Owls 5, Elks 2
+examples/season/initial.csv: Bees 5, OWLS 2
 
 Owls players
 Games  Doubt     Time  For  Against  +/-   Player
