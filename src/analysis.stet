@@ -209,6 +209,8 @@ fn follow_game(plays: [Play]) -> PerTeam<Rotation> {
     invariant is_between_periods(plays, first.fives.size)
       and identical(periods[nth..], plays[first.fives.size..].chunks_by(play => play.period))
     invariant second.fives.size == first.fives.size
+
+    // Each team's faults in the periods so far are reported.
     invariant are_reported(first.findings, plays, :first, first.fives.size)
     invariant are_reported(second.findings, plays, :second, first.fives.size)
     invariant (first.findings.is_empty() and second.findings.is_empty())

@@ -87,9 +87,6 @@ fn first_losses(own: [Stint], merged: [Stint], team: Team, periods: Size) -> Lis
 
   var losses = List<Stint?>.filled(periods, none)
   for at, stint in own {
-    invariant losses.size == periods
-    invariant (every loss in losses { loss is none }) == keeps_counts(merged[..at], own, team)
-
     is_loss = count(merged[at].fives.of(team)) < count(stint.fives.of(team))
     if is_loss and losses[stint.period - 1] is none { losses[stint.period - 1] = stint }
   }

@@ -28,6 +28,7 @@ pub fn Ejections.of(plays: [Play]) -> Ejections {
 
   var earliest = Map<(Team, Player), Ejection>()
   for at, play in plays {
+    // It has the earliest among the plays so far.
     invariant are_earliest(earliest, plays[..at])
 
     team = play.team else continue
